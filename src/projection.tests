@@ -1,0 +1,128 @@
+fn village() -> Population {
+  Population { female: [100, 200, 300], male: [110, 190, 250] }
+}
+
+fn assumptions() -> Assumptions {
+  Assumptions {
+    step: 20,
+    birth_rates: [0, 0.05, 0],
+    girl_share: 0.4,
+    female: Schedule { newborn_survival: 0.9, survival: [0.9, 0.8, 0.5], migration: [0, 10, 0] },
+    male: Schedule { newborn_survival: 0.8, survival: [0.8, 0.7, 0.4], migration: [0, -5, 0] },
+  }
+}
+
+// There are 200 mothers at the start and 90 at the end, so 145 * 0.05 * 20 babies: 58 girls and 87
+// boys. Of the females 10 + 40 + 150 + 5.8 die, and of the males 22 + 57 + 150 + 17.4.
+test "a step that was worked by hand" {
+  expect project(village(), assumptions(), 1) == [
+    Period {
+      totals: Totals { start: 1150, births: 145, deaths: 452.2, migration: 5, end: 847.8 },
+      population: Population { female: [52.2, 100, 310], male: [69.6, 83, 233] },
+    },
+  ]
+}
+
+test "a negative group is named, with its period" {
+  var leaving = assumptions()
+  leaving.male.migration[1] = -60
+  expect project(village(), leaving, 5) fails Stopped {
+    period: 2,
+    reason: :negative(:male, Shortfall { band: 1, would_be: -4.32 }),
+  }
+}
+
+test "growth beyond what can be counted stops the run" {
+  var booming = assumptions()
+  booming.birth_rates = List.filled(3, each(1, 9_000_000))
+  expect project(village(), booming, 100) fails Stopped { reason: :too_large, .. }
+}
+
+test "the largest figures don't overflow" {
+  var extreme = assumptions()
+  extreme.step = each(1, 2, Int.max_value())
+  extreme.birth_rates = List.filled(3, each(0, 1, 9_000_000))
+  extreme.female.survival = [1, 1, 1]
+  extreme.female.migration = [0, 0, max_people]
+  extreme.male.migration = [0, 0, 0]
+  start = Population { female: [0, 0, max_people], male: [0, 0, 0] }
+  expect project(start, extreme, 1) fails Stopped { period: 1, reason: :too_large }
+}
+
+type Percent = Int where 0 <= it <= 100
+type Small = Int where 0 <= it <= 1000
+type Flow = Int where -20 <= it <= 100
+data Group { count: Small, survival: Percent, migration: Flow }
+data Row { female: Group, male: Group, births_per_thousand: Percent }
+type Rows = List<Row> where 1 <= it.size <= 6
+type Step = Int where 1 <= it <= 10
+
+fn percent(n: Percent) -> Fraction { Fraction.units(n * 10_000_000_000) }
+
+fn schedule_of(groups: [Group], newborn: Percent) -> Schedule {
+  Schedule {
+    newborn_survival: percent(newborn),
+    survival: groups.map(group => percent(group.survival)),
+    migration: groups.map(group => People(group.migration)),
+  }
+}
+
+// The plain model: each cohort is sent to where it goes, in floats.
+fn model_ageing(counts: [F64], groups: [Group]) -> List<F64> {
+  var next = List.filled(counts.size, 0.0)
+  for at, count in counts {
+    next[min(at + 1, counts.size - 1)] += count * F64(groups[at].survival) / 100.0
+  }
+
+  next
+}
+
+fn is_near(exact: People, model: F64) -> Bool { (F64(exact) - model).abs() < 0.01 }
+
+test "matches a plain model" (rows: Rows, step: Step, girls: Percent, newborn: [Percent; 2]) {
+  groups = [rows.map(row => row.female), rows.map(row => row.male)]
+  start = Population {
+    female: rows.map(row => Headcount(row.female.count)),
+    male: rows.map(row => Headcount(row.male.count)),
+  }
+
+  given = Assumptions {
+    step,
+    birth_rates: rows.map(row => Rate.units(row.births_per_thousand * 1_000_000_000)),
+    girl_share: percent(girls),
+    female: schedule_of(groups[0], newborn[0]),
+    male: schedule_of(groups[1], newborn[1]),
+  }
+
+  var counts = groups.map(sex => sex.map(group => F64(group.count)))
+  for number in 1..=3 {
+    var next = [model_ageing(counts[0], groups[0]), model_ageing(counts[1], groups[1])]
+    var births = 0.0
+    for at, row in rows {
+      women = (counts[0][at] + next[0][at]) / 2.0
+      births += women * F64(step) * F64(row.births_per_thousand) / 1000.0
+    }
+
+    next[0][0] += births * F64(girls * newborn[0]) / 10_000.0
+    next[1][0] += births * F64((100 - girls) * newborn[1]) / 10_000.0
+    for sex in 0..2 {
+      for at, group in groups[sex] { next[sex][at] += F64(group.migration) }
+    }
+
+    periods = project(start, given, number) catch stopped {
+      :negative(sex, shortfall) = stopped.reason else panic("these figures are small")
+      expect stopped.period == number
+      expect is_near(shortfall.would_be, next[Int(sex)][shortfall.band])
+      return
+    }
+
+    last = periods[number - 1]
+    expect is_near(last.totals.births, births)
+    for at in 0..rows.size {
+      expect is_near(last.population.female[at], next[0][at])
+      expect is_near(last.population.male[at], next[1][at])
+    }
+
+    counts = [next[0], next[1]]
+  }
+}
