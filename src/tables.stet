@@ -1,0 +1,79 @@
+// Reads one of the planner's CSV tables: a header, and then a row for each age band in any order.
+import csv
+import ./bands { Band, Years }
+import ./numbers { Fraction, Headcount, People, Rate, Ratio }
+
+pub type Kind = population | fertility | survival | migration
+
+pub data TableError { kind: Kind, line: Int? = none, message: Text }
+
+pub data Cell { kind: Kind, line: Int, column: Text, text: Text }
+
+// The figures are in the order that their columns were asked for.
+pub data Row { age: Cell, figures: List<Cell> }
+
+// There's a row for each band, youngest first.
+pub data Table { bands: List<Band>, rows: List<Row> } where bands.size == rows.size
+
+fn Cell.is_not(self, wanted: Str) -> TableError {
+  TableError { kind: @kind, line: @line, message: "{@column} is \"{@text}\", which isn't {wanted}" }
+}
+
+pub fn Cell.people(self) -> People {
+  numbers.parse<People>(@text) else fail @is_not("a number of people, such as 1200 or 35.5")
+}
+
+pub fn Cell.headcount(self) -> Headcount { Headcount.of(@people()) else fail @is_not("0 or more") }
+
+fn Cell.ratio(self) -> Ratio {
+  numbers.parse<Ratio>(@text) else fail @is_not("a decimal number, such as 0.95")
+}
+
+pub fn Cell.rate(self) -> Rate { Rate.of(@ratio()) else fail @is_not("0 or more") }
+
+pub fn Cell.fraction(self) -> Fraction { Fraction.of(@ratio()) else fail @is_not("from 0 to 1") }
+
+fn Cell.band(self) -> Band {
+  bands.parse(@text) else fail @is_not("an age band, such as 5-9, 5 to 9, 7 or 85+")
+}
+
+// Returns each row's age and its cells in `columns`. Other columns are ignored.
+pub fn read_rows(kind: Kind, text: Str, columns: [Str]) -> List<Row> {
+  var rows = List<Row>()
+  {
+    var reader = csv.named_reader(text, ',')
+    reader.rename_columns(name => name.trim().lower_ascii())
+    for column in ["age"] + columns {
+      if not reader.names.any(name => name == column) {
+        fail TableError { kind, message: "the header has no column called {column}" }
+      }
+    }
+
+    while reader.next() {
+      // A spreadsheet exports an empty row as a line of commas.
+      if reader.row.all(cell => cell.is_blank()) { continue }
+      figures = columns.map(column => cell_in(reader, kind, column))
+      rows.push(Row { age: cell_in(reader, kind, "age"), figures })
+    }
+  } catch csv.ParseError(e) {
+    fail TableError { kind, line: e.line, message: "{e.kind.message()}" }
+  }
+
+  rows
+}
+
+fn cell_in(reader: csv.Reader, kind: Kind, column: Str) -> Cell {
+  text = reader.get(column) else panic("the header has this column")
+  Cell { kind, line: reader.line, column, text: text.trim() }
+}
+
+// Puts the rows in order of age, and checks their bands.
+pub fn arrange(kind: Kind, rows: [Row], step: Years) -> Table {
+  claim if succeeds { bands.is_laid_out(result.bands, step) }
+
+  var labeled = rows.map(row => (row.age.band(), row))
+  labeled.sort_by(((band, _)) => band.first)
+  layout = labeled.map(((band, _)) => band)
+  bands.check_layout(layout, step) catch e { fail TableError { kind, message: e.message() } }
+  Table { bands: layout, rows: labeled.map(((_, row)) => row) }
+}

@@ -1,0 +1,43 @@
+fn counts(text: Str) -> List<Headcount> {
+  sheet = arrange(:population, read_rows(:population, text, ["female"]), 5)
+  sheet.rows.map(row => row.figures[0].headcount())
+}
+
+fn problem(text: Str) -> Text {
+  _ = counts(text) catch e { return "{e.line else 0}: {e.message}" }
+  "none"
+}
+
+test "rows and columns may come in any order" {
+  expect counts("female,note,age\n3,x,10+\n1,y,0-4\n2,z,5-9\n") == [1, 2, 3]
+}
+
+test "a spreadsheet's export is read" {
+  expect counts("\u{feff}Age, Female\r\n0 to 4, 1.5\r\n\r\n\"5+\",2\r\n,\r\n") == [1.5, 2]
+}
+
+test "a bad cell is named, with its line" {
+  expect problem("age,female\n0-4,1\n\n5+,-2\n") == `4: female is "-2", which isn't 0 or more`
+  expect problem("age,female\n0+,\n")
+    == `2: female is "", which isn't a number of people, such as 1200 or 35.5`
+  expect problem("age,female\n9-May,1\n")
+    == `2: age is "9-May", which isn't an age band, such as 5-9, 5 to 9, 7 or 85+`
+}
+
+test "a table of the wrong shape is refused" {
+  expect problem("") == "0: the header has no column called age"
+  expect problem("age,male\n0+,1\n") == "0: the header has no column called female"
+  expect problem("age,female\n") == "0: there are no age bands"
+  expect problem("age,female\n0+,1,200\n")
+    == "2: a row has a different number of cells than the header"
+  expect problem("age,female\n0-4,1\n5+,1\n0-4,1\n") == "0: the bands 0 to 4 and 0 to 4 overlap"
+}
+
+fn cell(text: Str) -> Cell { Cell { kind: :survival, line: 2, column: "male", text } }
+
+test "fractions and rates have ranges" {
+  expect cell("0").fraction() == 0 and cell("1").fraction() == 1
+  expect cell(each("1.000000000001", "-0.1", "95%")).fraction() fails TableError { .. }
+  expect cell("1.5").rate() == 1.5
+  expect cell("-0.1").rate() fails TableError { .. }
+}
