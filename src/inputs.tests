@@ -1,0 +1,82 @@
+import ./village
+
+fn edited(kind: Kind, change: fn(Str) -> Text) -> Sources {
+  var sources = village.sources()
+  match kind {
+    :population => sources.population = change(sources.population)
+    :fertility => sources.fertility = change(sources.fertility)
+    :survival => sources.survival = change(sources.survival)
+    :migration => sources.migration = change(sources.migration)
+  }
+
+  sources
+}
+
+fn problem(kind: Kind, from: Str, to: Str) -> Text {
+  _ = load(edited(kind, text => text.replace(from, to)), 20, 0.4) catch e {
+    return "{e.kind.name}: {e.message}"
+  }
+
+  "none"
+}
+
+test "each figure lands in its place" {
+  loaded = load(village.sources(), 20, 0.4)
+  expect loaded.bands.map(band => band.label()) == ["0 to 19", "20 to 39", "40+"]
+  expect loaded.start == Population { female: [100, 200, 300], male: [110, 190, 250] }
+  expect loaded.assumptions == Assumptions {
+    step: 20,
+    birth_rates: [0, 0.05, 0],
+    girl_share: 0.4,
+    female: Schedule { newborn_survival: 0.9, survival: [0.9, 0.8, 0.5], migration: [0, 10, 0] },
+    male: Schedule { newborn_survival: 0.8, survival: [0.8, 0.7, 0.4], migration: [0, -5, 0] },
+  }
+}
+
+test "every table's bands are checked" {
+  kind = each(Kind.all)
+  expect problem(kind, "20-39", "19-39") == "{kind.name}: the bands 0 to 19 and 19 to 39 overlap"
+  expect problem(kind, "20-39", "21-39") == "{kind.name}: there's a gap: no band has age 20"
+  expect problem(kind, "39,", "29,").starts_with("{kind.name}: there's a gap")
+}
+
+test "tables that disagree with each other are refused" {
+  expect problem(:fertility, "40+,0", "40-59,0\n60+,0")
+    == "fertility: its bands end at 60+, but the population's end at 40+"
+  expect problem(:survival, "20-39,0.8,0.7\n40+", "20+")
+    == "survival: its bands end at 20+, but the population's end at 40+"
+  expect problem(:migration, "20-39,10,-5\n40+", "20+")
+    == "migration: its bands end at 20+, but the population's end at 40+"
+}
+
+test "tables that disagree with the step are refused" {
+  expect load(village.sources(), each(19, 21), 0.4) fails TableError { kind: :population, .. }
+  expect problem(:migration, "0-19,0,0", "0-9,0,0\n10-19,0,0")
+    == "migration: the band 0 to 9 isn't as wide as the step of 20 years"
+}
+
+test "survival needs exactly one newborn row" {
+  expect problem(:survival, "newborn", "Newborn") == "none"
+  expect problem(:survival, "newborn,0.9,0.8\n", "") == "survival: no row has the age newborn"
+  expect problem(:survival, "40+", "newborn,1,1\n40+") == "survival: a second newborn row"
+}
+
+test "a table may hold a trillion people, and no more" {
+  expect problem(:population, "250", "999999999100") == "none"
+  expect problem(:population, "250", "999999999100.000001")
+    == "population: its figures come to more than a trillion people"
+  expect problem(:migration, "10,-5", each("6e11,-6e11", "0,-9223372036854.775808"))
+    == "migration: its figures come to more than a trillion people"
+}
+
+test "a damaged table is refused or projected, without a panic" (kind: Kind, at: u8, byte: u8?) {
+  sources = edited(kind, text => {
+    var bytes = copy text.bytes
+    index = Int(at) % bytes.size
+    if byte is some(new) { bytes[index] = new } else { bytes.truncate(index) }
+    bytes.utf8_lossy()
+  })
+
+  loaded = load(sources, 20, 0.4) catch _ { return }
+  _ = projection.project(loaded.start, loaded.assumptions, 3) catch _ { return }
+}
