@@ -1,0 +1,45 @@
+// Lays out a projection's results.
+import unicode
+import ./balance { Balanced, Decimals }
+import ./bands { Years }
+import ./numbers { People }
+
+pub data Calendar { start_year: Int, step: Years }
+
+// The year in which a period ends. Period 0 stands for the start.
+pub fn Calendar.year(self, period: Int) -> i128 { i128(@start_year) + i128(@step) * i128(period) }
+
+pub data Style { decimals: Decimals }
+
+pub fn Style.number(self, people: People) -> Text {
+  all_places = balance.rounded(people, @decimals).text()
+  unwanted = if @decimals == 0 { People.places + 1 } else { People.places - @decimals }
+  all_places.first_bytes(all_places.size - unwanted).with_commas()
+}
+
+fn Style.render(self, rows: [List<Text>]) -> Text {
+  unicode.format_table(rows, List.filled(rows[0].size, unicode.Align.right))
+}
+
+pub fn totals_table(periods: [Balanced], calendar: Calendar, style: Style) -> Text {
+  var rows: List<List<Text>> = [
+    ["period", "from", "to", "start", "births", "deaths", "migration", "end", "imbalance"],
+  ]
+
+  for done, period in periods {
+    totals = period.totals
+    rows.push([
+      "{done + 1}",
+      "{calendar.year(done)}",
+      "{calendar.year(done + 1)}",
+      style.number(totals.start),
+      style.number(totals.births),
+      style.number(totals.deaths),
+      style.number(totals.migration),
+      style.number(totals.end),
+      style.number(period.imbalance),
+    ])
+  }
+
+  style.render(rows)
+}
