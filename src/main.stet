@@ -109,7 +109,11 @@ fn run(options: Options) {
   }
 
   totals = check_balances(periods, decimals, tolerance, calendar)
-  output = report.totals_table(totals, calendar, Style { decimals })
+  populations = [given.start] + periods.map(period => period.population)
+  style = Style { decimals }
+  output = report.ages_table(populations, given.bands, calendar, style)
+    + "\n"
+    + report.totals_table(totals, calendar, style)
   io.with_stdout(add => add(output)) catch e {
     fail Failure.write_failed("the output is incomplete: {e}")
   }

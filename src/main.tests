@@ -26,6 +26,19 @@ fn failure(exit_code: u8, message: Str) -> CommandResult {
 // The second period has (100 + 46.98) / 2 births, which is 73.49.
 test "the village's projection" with scenarios {
   expected = """
+    year       age  female   male  total
+    2030   0 to 19   100.0  110.0  210.0
+    2030  20 to 39   200.0  190.0  390.0
+    2030       40+   300.0  250.0  550.0
+
+    2050   0 to 19    52.2   69.6  121.8
+    2050  20 to 39   100.0   83.0  183.0
+    2050       40+   310.0  233.0  543.0
+
+    2070   0 to 19    26.5   35.3   61.7
+    2070  20 to 39    57.0   50.7  107.7
+    2070       40+   235.0  151.3  386.3
+
     period  from    to    start  births  deaths  migration    end  imbalance
          1  2030  2050  1,150.0   145.0   452.2        5.0  847.8        0.0
          2  2050  2070    847.8    73.5   370.6        5.0  555.7        0.0

@@ -1,8 +1,9 @@
 // Lays out a projection's results.
 import unicode
 import ./balance { Balanced, Decimals }
-import ./bands { Years }
+import ./bands { Band, Years }
 import ./numbers { People }
+import ./projection { Population }
 
 pub data Calendar { start_year: Int, step: Years }
 
@@ -39,6 +40,32 @@ pub fn totals_table(periods: [Balanced], calendar: Calendar, style: Style) -> Te
       style.number(totals.end),
       style.number(period.imbalance),
     ])
+  }
+
+  style.render(rows)
+}
+
+// `populations` has the starting population, and then the one at the end of each period.
+pub fn ages_table(
+  populations: [Population],
+  layout: [Band],
+  calendar: Calendar,
+  style: Style,
+) -> Text {
+  var rows: List<List<Text>> = [["year", "age", "female", "male", "total"]]
+  for period, population in populations {
+    if period > 0 { rows.push([]) }
+    for at, band in layout {
+      female = population.female[at]
+      male = population.male[at]
+      rows.push([
+        "{calendar.year(period)}",
+        band.label(),
+        style.number(female),
+        style.number(male),
+        style.number(female + male),
+      ])
+    }
   }
 
   style.render(rows)
