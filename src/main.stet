@@ -3,7 +3,8 @@ import cli
 import io
 import system
 import ./balance { Balanced, Decimals, Tolerance }
-import ./bands { Band, Years }
+import ./bands { Age, Band, Years }
+import ./groups { Grouping }
 import ./inputs { Inputs, Sources }
 import ./numbers { Fraction, People, Ratio }
 import ./projection { Period, Stopped }
@@ -25,13 +26,15 @@ data Options {
   tolerance: ToleranceOption,  // how far a period's printed totals may be from adding up
   decimals: Decimals?,         // decimal places to print, if not the fewest that suit the tolerance
   start_year: Int = 0,         // the year of today's population
+  split_at: List<Age>,         // show wider age groups, with one starting at each AGE
 }
 
 Options is cli.Cli {
   girl_share as "--girl-share FRACTION",
   step as "--step YEARS",
   tolerance as "--tolerance PEOPLE",
-  start_year as "--start-year YEAR"
+  start_year as "--start-year YEAR",
+  split_at as "--split-at AGE"
 }
 
 // Each holds the message for the user.
@@ -100,6 +103,10 @@ fn check_balances(
 
 fn run(options: Options) {
   given = load(options)
+  grouping = Grouping.new(given.bands, options.split_at) catch e {
+    fail Failure.bad_input("--split-at {e.age}: no band starts at that age")
+  }
+
   calendar = Calendar { start_year: options.start_year, step: options.step }
   tolerance = People.from_float(options.tolerance, :floor) else panic("it's at most a trillion")
   decimals = options.decimals else balance.decimals_for(tolerance)
@@ -109,9 +116,10 @@ fn run(options: Options) {
   }
 
   totals = check_balances(periods, decimals, tolerance, calendar)
-  populations = [given.start] + periods.map(period => period.population)
+  populations =
+    [grouping.apply(given.start)] + periods.map(period => grouping.apply(period.population))
   style = Style { decimals }
-  output = report.ages_table(populations, given.bands, calendar, style)
+  output = report.ages_table(populations, grouping.ages, calendar, style)
     + "\n"
     + report.totals_table(totals, calendar, style)
   io.with_stdout(add => add(output)) catch e {

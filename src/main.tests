@@ -47,6 +47,15 @@ test "the village's projection" with scenarios {
   with_village(() => { expect cohort("") == CommandResult { stdout: expected } })
 }
 
+test "bands can be shown in wider groups" with scenarios {
+  with_village(() => {
+    expect cohort("--split-at 40").stdout
+      .contains("2050  0 to 39   152.2  152.6  304.8\n2050      40+   310.0  233.0  543.0\n")
+    expect cohort("--split-at 20 --split-at 65")
+      == failure(2, "--split-at 65: no band starts at that age")
+  })
+}
+
 test "a group that would go negative stops the run" with scenarios {
   with_village(() => {
     write_file("m.csv", "age,female,male\n0-19,0,0\n20-39,-60,0\n40+,0,0\n")
