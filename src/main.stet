@@ -10,6 +10,7 @@ import ./numbers { Fraction, People, Ratio }
 import ./projection { Period, Stopped }
 import ./report { Calendar, Style }
 
+type Section = ages | totals
 type PeriodCount = Int where it >= 1
 type ShareOption = F64 where 0.0 <= it <= 1.0, "has to be from 0 to 1"
 type ToleranceOption = F64 where 0.0 <= it <= 1e12, "has to be from 0 to a trillion"
@@ -27,6 +28,7 @@ data Options {
   decimals: Decimals?,         // decimal places to print, if not the fewest that suit the tolerance
   start_year: Int = 0,         // the year of today's population
   split_at: List<Age>,         // show wider age groups, with one starting at each AGE
+  csv: Section?,               // print just this table, as CSV
 }
 
 Options is cli.Cli {
@@ -34,7 +36,8 @@ Options is cli.Cli {
   step as "--step YEARS",
   tolerance as "--tolerance PEOPLE",
   start_year as "--start-year YEAR",
-  split_at as "--split-at AGE"
+  split_at as "--split-at AGE",
+  csv as "--csv"
 }
 
 // Each holds the message for the user.
@@ -118,11 +121,14 @@ fn run(options: Options) {
   totals = check_balances(periods, decimals, tolerance, calendar)
   populations =
     [grouping.apply(given.start)] + periods.map(period => grouping.apply(period.population))
-  style = Style { decimals }
-  output = report.ages_table(populations, grouping.ages, calendar, style)
-    + "\n"
-    + report.totals_table(totals, calendar, style)
-  io.with_stdout(add => add(output)) catch e {
+  style = Style { decimals, is_csv: options.csv is not none }
+  shown: List<Section> = if options.csv is some(only) { [only] } else { [:ages, :totals] }
+  sections = shown.map(section => match section {
+    :ages => report.ages_table(populations, grouping.ages, calendar, style)
+    :totals => report.totals_table(totals, calendar, style)
+  })
+
+  io.with_stdout(add => add(sections.join("\n"))) catch e {
     fail Failure.write_failed("the output is incomplete: {e}")
   }
 }

@@ -56,6 +56,25 @@ test "bands can be shown in wider groups" with scenarios {
   })
 }
 
+test "either table can be printed as CSV" with scenarios {
+  with_village(() => {
+    expect cohort("--csv totals").stdout == """
+      period,from,to,start,births,deaths,migration,end,imbalance
+      1,2030,2050,1150.0,145.0,452.2,5.0,847.8,0.0
+      2,2050,2070,847.8,73.5,370.6,5.0,555.7,0.0
+
+      """
+    expect cohort("--csv ages --periods 1 --split-at 20").stdout == """
+      year,age,female,male,total
+      2030,0 to 19,100.0,110.0,210.0
+      2030,20+,500.0,440.0,940.0
+      2050,0 to 19,52.2,69.6,121.8
+      2050,20+,410.0,316.0,726.0
+
+      """
+  })
+}
+
 test "a group that would go negative stops the run" with scenarios {
   with_village(() => {
     write_file("m.csv", "age,female,male\n0-19,0,0\n20-39,-60,0\n40+,0,0\n")

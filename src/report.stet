@@ -1,4 +1,5 @@
 // Lays out a projection's results.
+import csv
 import unicode
 import ./balance { Balanced, Decimals }
 import ./bands { Band, Years }
@@ -10,16 +11,23 @@ pub data Calendar { start_year: Int, step: Years }
 // The year in which a period ends. Period 0 stands for the start.
 pub fn Calendar.year(self, period: Int) -> i128 { i128(@start_year) + i128(@step) * i128(period) }
 
-pub data Style { decimals: Decimals }
+pub data Style { decimals: Decimals, is_csv: Bool = false }
 
 pub fn Style.number(self, people: People) -> Text {
   all_places = balance.rounded(people, @decimals).text()
   unwanted = if @decimals == 0 { People.places + 1 } else { People.places - @decimals }
-  all_places.first_bytes(all_places.size - unwanted).with_commas()
+  digits = all_places.first_bytes(all_places.size - unwanted)
+  if @is_csv { digits } else { digits.with_commas() }
 }
 
 fn Style.render(self, rows: [List<Text>]) -> Text {
-  unicode.format_table(rows, List.filled(rows[0].size, unicode.Align.right))
+  if not @is_csv {
+    return unicode.format_table(rows, List.filled(rows[0].size, unicode.Align.right))
+  }
+
+  var writer = csv.Writer.for_programs(',', line_ending: :lf)
+  for row in rows { writer.write_row(row) }
+  writer.take_text()
 }
 
 pub fn totals_table(periods: [Balanced], calendar: Calendar, style: Style) -> Text {
@@ -54,7 +62,7 @@ pub fn ages_table(
 ) -> Text {
   var rows: List<List<Text>> = [["year", "age", "female", "male", "total"]]
   for period, population in populations {
-    if period > 0 { rows.push([]) }
+    if period > 0 and not style.is_csv { rows.push([]) }
     for at, band in layout {
       female = population.female[at]
       male = population.male[at]
