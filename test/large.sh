@@ -1,0 +1,38 @@
+#!/bin/sh
+# Projects a world of 101 single-year bands for 2,000 years, and adds up what's printed.
+set -eu
+
+table() {
+  awk -v header="$1" 'BEGIN {
+    print header
+    for (age = 0; age <= 100; age++) print (age < 100 ? age : "100+") "," ('"$2"')
+  }'
+}
+
+table age,female,male '"40000000,41000000"' > population.csv
+table age,annual_rate 'age >= 20 && age < 40 ? 0.107 : 0' > fertility.csv
+table age,female,male '(1 - age * age / 300000) "," (1 - age * age / 250000)' > survival.csv
+echo newborn,0.99,0.98 >> survival.csv
+table age,female,male 'age < 30 ? "1000.5,-300" : "0,0"' > migration.csv
+
+world() {
+  "$PROGRAM" --population population.csv --fertility fertility.csv --survival survival.csv \
+    --migration migration.csv --girl-share 0.488 --step 1 --periods 2000 --tolerance 2 "$@"
+}
+
+world --csv totals > totals.csv
+world --csv ages > ages.csv
+test "$(wc -l < totals.csv)" -eq 2001
+test "$(wc -l < ages.csv)" -eq $((101 * 2001 + 1))
+
+# Each of a year's 101 bands, and its total, may be rounded by half a person.
+awk -F, '
+  FNR == 1 { next }
+  FILENAME == "ages.csv" { people[$1] += $5; next }
+  {
+    imbalance = $8 - ($4 + $5 - $6 + $7)
+    if (imbalance != $9 || imbalance < -2 || imbalance > 2) { print "unbalanced: " $0; exit 1 }
+    if (FNR > 2 && $4 != previous_end) { print "not the last end: " $0; exit 1 }
+    if (people[$3] - $8 < -51 || people[$3] - $8 > 51) { print "not its bands: " $0; exit 1 }
+    previous_end = $8
+  }' ages.csv totals.csv
