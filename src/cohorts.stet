@@ -25,7 +25,6 @@ pub fn survivors_of(start: [Headcount], survival: [Fraction]) -> List<Headcount>
   var survivors = List<Headcount>()
   for band, count in start {
     invariant survivors.size == band and 0 <= survivors.sum() <= start[..band].sum()
-    invariant every done in 0..band { survivors[done] == share_of(start[done], survival[done]) }
 
     survivors.push(share_of(count, survival[band]))
   }

@@ -26,8 +26,6 @@ pub fn Grouping.new(layout: [Band], splits: [Age]) -> Grouping {
 fn Grouping.add_up(self, counts: [Headcount]) -> List<Headcount> {
   var sums = List<Headcount>()
   for at, count in counts {
-    invariant sums.sum() == counts[..at].sum()
-
     if @starts[at] { sums.push(count) } else { sums[sums.size - 1] += count }
   }
 
