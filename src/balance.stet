@@ -1,6 +1,6 @@
 // Checks each period's totals as they'll be printed. A projection balances exactly, but five
 // figures that are rounded one by one may not.
-import ./numbers { Headcount, People }
+import ./numbers { Headcount, People, nearest }
 import ./projection { Totals, balances_exactly }
 
 pub type Decimals = Int where 0 <= it <= 6
@@ -17,7 +17,15 @@ table last_place(decimals: Decimals) -> Int {
   else => 1
 }
 
+// What `people` is printed as, in millionths of a person.
+pub spec fn as_printed(people: People, decimals: Decimals) -> Int {
+  nearest(people.units, last_place(decimals)) * last_place(decimals)
+}
+
+claim every decimals: Decimals { last_place(decimals) * 10.power(decimals) == 1_000_000 }
+
 pub fn rounded(people: People, decimals: Decimals) -> People {
+  claim result.units == as_printed(people, decimals)
   claim result.units % last_place(decimals) == 0
   claim 2 * (result.units - people.units).abs() <= last_place(decimals)
 
@@ -32,6 +40,7 @@ fn is_fine_enough(decimals: Decimals, tolerance: Tolerance) -> Bool {
 // The fewest decimal places at which rounding can't break the tolerance.
 pub fn decimals_for(tolerance: Tolerance) -> Decimals {
   claim is_fine_enough(result, tolerance)
+  claim every fewer in 0..result { not is_fine_enough(fewer, tolerance) }
 
   var decimals: Decimals = 0
   while not is_fine_enough(decimals, tolerance) { decimals += 1 }
@@ -50,8 +59,29 @@ pub type Balanced {
 
 pub data Unbalanced { by: People }
 
+// Each of the five figures is the period's own, rounded.
+pub spec fn is_rounded_from(shown: Totals, exact: Totals, decimals: Decimals) -> Bool {
+  shown.start.units == as_printed(exact.start, decimals)
+    and shown.births.units == as_printed(exact.births, decimals)
+    and shown.deaths.units == as_printed(exact.deaths, decimals)
+    and shown.migration.units == as_printed(exact.migration, decimals)
+    and shown.end.units == as_printed(exact.end, decimals)
+}
+
+// How far out a reader would find the printed figures, in millionths of a person.
+pub spec fn printed_error(exact: Totals, decimals: Decimals) -> Int {
+  added_up = as_printed(exact.start, decimals)
+    + as_printed(exact.births, decimals)
+    - as_printed(exact.deaths, decimals)
+    + as_printed(exact.migration, decimals)
+  (as_printed(exact.end, decimals) - added_up).abs()
+}
+
 pub fn check(exact: Totals, decimals: Decimals, tolerance: Tolerance) -> Balanced {
   claim if succeeds { result.tolerance == tolerance }
+  claim if succeeds { is_rounded_from(result.totals, exact, decimals) }
+  claim succeeds == (printed_error(exact, decimals) <= tolerance.units)
+  claim if fails Unbalanced { by: missed } { missed.units == printed_error(exact, decimals) }
 
   // A sound projection is never refused, unless the user asks for too few decimal places.
   claim if balances_exactly(exact) and decimals >= decimals_for(tolerance) { succeeds }

@@ -17,3 +17,9 @@ test "rounding may use up the tolerance, but not exceed it" {
 test "totals that don't add up are refused, in either direction" {
   expect check(Totals { ..awkward, end: each(12.5, 12.7) }, 6, 0.05) fails Unbalanced { by: 0.1 }
 }
+
+test "a tie is rounded to the even digit, on either side of zero" {
+  expect rounded(each(1.5, 2.5), 0) == 2
+  expect rounded(each(-1.5, -2.5), 0) == -2
+  expect rounded(0.000025, 5) == 0.00002
+}

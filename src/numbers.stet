@@ -16,6 +16,14 @@ pub fn parse<D: Decimal>(text: Str, rounding: Round = :half_even) -> D? {
   D.from_float(try text.to_float(), rounding)
 }
 
+// `amount / divisor`, to the nearest whole number. A tie goes to the even one.
+pub spec fn nearest(amount: Int, divisor: Int) -> Int {
+  if divisor <= 0 { return 0 }
+  below = amount.floor_div(divisor)
+  twice_over = 2 * amount.floor_mod(divisor)
+  if twice_over < divisor or (twice_over == divisor and below % 2 == 0) { below } else { below + 1 }
+}
+
 pub fn share_of(people: Headcount, fraction: Fraction) -> Headcount {
   // A share is never more than the whole, and is right to half of the last decimal place.
   claim result <= people
