@@ -1,5 +1,5 @@
 // What one step does to the people of one sex. Each list has an item for each band, youngest first.
-import ./numbers { Fraction, Headcount, People, share_of }
+import ./numbers { Fraction, Headcount, People, share_of, times }
 
 pub data Schedule { newborn_survival: Fraction, survival: List<Fraction>, migration: List<People> }
   where survival.size == migration.size, survival.size > 0
@@ -8,18 +8,43 @@ pub data Outcome { end: List<Headcount>, deaths: People }
 
 pub data Shortfall { band: Size, would_be: People }
 
-// The survivors who are in this band when the step ends, in millionths of a person.
-pub spec fn aged_into(survivors: [Headcount], band: Int) -> Int {
-  from_below = if 0 < band < survivors.size { survivors[band - 1].units } else { 0 }
-  staying = if 0 <= band == survivors.size - 1 { survivors[band].units } else { 0 }
-  from_below + staying
+// The spec functions say what a step should do, in millionths of a person, and call none of the
+// code.
+
+// Those who start the step in this band, and live through it.
+pub spec fn living(start: [Headcount], survival: [Fraction], band: Int) -> Int {
+  if 0 <= band < min(start.size, survival.size) {
+    times(start[band].units, survival[band])
+  } else {
+    0
+  }
+}
+
+// The survivors who are in this band when the step ends.
+pub spec fn aged_into(start: [Headcount], survival: [Fraction], band: Int) -> Int {
+  staying = if band == start.size - 1 { living(start, survival, band) } else { 0 }
+  living(start, survival, band - 1) + staying
+}
+
+// Where a band ends up. Migrants arrive last, so they all count.
+pub spec fn due(start: [Headcount], births: Int, schedule: Schedule, band: Int) -> Int {
+  babies = if band == 0 { times(births, schedule.newborn_survival) } else { 0 }
+  migrants = if 0 <= band < schedule.migration.size { schedule.migration[band].units } else { 0 }
+  aged_into(start, schedule.survival, band) + babies + migrants
+}
+
+// Everyone who was there or was born, and doesn't live through the step.
+pub spec fn deaths_due(start: [Headcount], births: Int, schedule: Schedule) -> Int {
+  survivors = range_list(0, start.size).sum(band => living(start, schedule.survival, band))
+  (start.sum().units - survivors) + (births - times(births, schedule.newborn_survival))
 }
 
 // Returns how many from each band live through the step, by the band that they started in.
 pub fn survivors_of(start: [Headcount], survival: [Fraction]) -> List<Headcount> {
   require start.size == survival.size
   claim result.size == start.size
-  claim every band in 0..start.size { result[band] == share_of(start[band], survival[band]) }
+  claim every band in 0..start.size { result[band].units == living(start, survival, band) }
+  claim result.sum().units == range_list(0, start.size).sum(band => living(start, survival, band))
   claim 0 <= result.sum() <= start.sum()
 
   var survivors = List<Headcount>()
@@ -35,7 +60,12 @@ pub fn survivors_of(start: [Headcount], survival: [Fraction]) -> List<Headcount>
 pub fn age(survivors: [Headcount]) -> List<Headcount> {
   require survivors.size > 0
   claim result.size == survivors.size
-  claim every band in 0..result.size { result[band].units == aged_into(survivors, band) }
+  claim every band in 0..result.size {
+    from_below = if band > 0 { survivors[band - 1].units } else { 0 }
+    staying = if band == survivors.size - 1 { survivors[band].units } else { 0 }
+    result[band].units == from_below + staying
+  }
+
   claim result.sum() == survivors.sum()
 
   oldest = survivors.size - 1
@@ -48,6 +78,17 @@ pub fn age(survivors: [Headcount]) -> List<Headcount> {
 fn migrate(residents: [Headcount], migration: [People]) -> List<Headcount> {
   require residents.size == migration.size
   claim succeeds == every band in 0..residents.size { residents[band] + migration[band] >= 0 }
+  claim if succeeds {
+    result.size == residents.size
+      and every band in 0..residents.size { result[band] == residents[band] + migration[band] }
+  }
+
+  claim if fails Shortfall { band, would_be } {
+    band < residents.size
+      and would_be < 0
+      and would_be == residents[band] + migration[band]
+      and every younger in 0..band { residents[younger] + migration[younger] >= 0 }
+  }
 
   var end = List<Headcount>()
   for band, count in residents {
@@ -63,28 +104,29 @@ fn migrate(residents: [Headcount], migration: [People]) -> List<Headcount> {
   end
 }
 
-// Where a band ends up, in millionths of a person. Migrants arrive last, so they all count.
-pub spec fn due(start: [Headcount], births: Headcount, schedule: Schedule, band: Int) -> Int {
-  babies = if band == 0 { share_of(births, schedule.newborn_survival).units } else { 0 }
-  aged_into(survivors_of(start, schedule.survival), band) + babies + schedule.migration[band].units
-}
-
 // Fails with the youngest band that would be left below zero.
 pub fn advance(start: [Headcount], births: Headcount, schedule: Schedule) -> Outcome {
   require start.size == schedule.survival.size
-  claim succeeds == every band in 0..start.size { due(start, births, schedule, band) >= 0 }
+  claim succeeds == every band in 0..start.size { due(start, births.units, schedule, band) >= 0 }
   claim if fails Shortfall { band, would_be } {
-    band < start.size and would_be < 0 and would_be.units == due(start, births, schedule, band)
+    band < start.size
+      and would_be < 0
+      and would_be.units == due(start, births.units, schedule, band)
+      and every younger in 0..band { due(start, births.units, schedule, younger) >= 0 }
   }
 
   claim if succeeds {
     result.end.size == start.size and every band in 0..start.size {
-      result.end[band].units == due(start, births, schedule, band)
+      result.end[band].units == due(start, births.units, schedule, band)
     }
   }
 
   claim if succeeds {
     start.sum() + births - result.deaths + schedule.migration.sum() == result.end.sum()
+  }
+
+  claim if succeeds {
+    result.deaths.units == deaths_due(start, births.units, schedule)
   }
 
   // Nobody comes back to life, and no more people die than were there.
@@ -96,5 +138,12 @@ pub fn advance(start: [Headcount], births: Headcount, schedule: Schedule) -> Out
 
   var residents = age(survivors)
   residents[0] += babies
+
+  // Only the migrants are still to come.
+  prove every band in 0..start.size {
+    residents[band].units + schedule.migration[band].units
+      == due(start, births.units, schedule, band)
+  }
+
   Outcome { end: migrate(residents, schedule.migration), deaths }
 }

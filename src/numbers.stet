@@ -24,7 +24,15 @@ pub spec fn nearest(amount: Int, divisor: Int) -> Int {
   if twice_over < divisor or (twice_over == divisor and below % 2 == 0) { below } else { below + 1 }
 }
 
+// A number of people times a rate or a fraction. Both it and the result are in millionths.
+pub spec fn times(people: Int, ratio: Ratio) -> Int {
+  opaque
+  nearest(people * ratio.units, 1_000_000_000_000)
+}
+
 pub fn share_of(people: Headcount, fraction: Fraction) -> Headcount {
+  claim result.units == times(people.units, fraction)
+
   // A share is never more than the whole, and is right to half of the last decimal place.
   claim result <= people
   claim (result.units * 1_000_000_000_000 - people.units * fraction.units).abs() <= 500_000_000_000
