@@ -27,6 +27,9 @@ pub spec fn nearest(amount: Int, divisor: Int) -> Int {
 // A number of people times a rate or a fraction. Both it and the result are in millionths.
 pub spec fn times(people: Int, ratio: Ratio) -> Int {
   opaque
+
+  claim if people >= 0 and ratio >= 0 { result >= 0 }
+
   nearest(people * ratio.units, 1_000_000_000_000)
 }
 

@@ -1,7 +1,7 @@
 // The cohort-component method: births, and the steps of a whole run.
 import ./bands { Years }
 import ./cohorts { Schedule, Shortfall }
-import ./numbers { Fraction, Headcount, People, Rate, max_people, share_of }
+import ./numbers { Fraction, Headcount, People, Rate, max_people, nearest, share_of, times }
 
 pub type Sex = female | male
 
@@ -33,16 +33,51 @@ pub type StepError = negative(Sex, Shortfall) | too_large
 pub data Stopped { period: Int, reason: StepError }
 
 // A band's rate applies to the average of its women at the start and at the end of the step. Those
-// at the end don't include the step's own babies or migrants.
+// at the end don't include the step's own babies or migrants. Spec functions count in millionths.
+spec fn twice_yearly_in(women: [Headcount], assumptions: Assumptions, band: Int) -> Int {
+  opaque
+
+  claim result >= 0
+
+  if not (0 <= band < min(women.size, assumptions.birth_rates.size)) { return 0 }
+  at_end = cohorts.aged_into(women, assumptions.female.survival, band)
+  times(women[band].units + at_end, assumptions.birth_rates[band])
+}
+
+spec fn twice_yearly_below(women: [Headcount], assumptions: Assumptions, bands: Int) -> Int {
+  range_list(0, bands).sum(band => twice_yearly_in(women, assumptions, band))
+}
+
+pub spec fn births_due(women: [Headcount], assumptions: Assumptions) -> Int {
+  nearest(twice_yearly_below(women, assumptions, women.size) * assumptions.step, 2)
+}
+
 fn count_births(women: [Headcount], assumptions: Assumptions) -> Headcount {
   require women.size == assumptions.birth_rates.size
+  claim succeeds == (births_due(women, assumptions) <= max_people.units)
+  claim if succeeds { result.units == births_due(women, assumptions) } else { fails :too_large }
 
   later = cohorts.age(cohorts.survivors_of(women, assumptions.female.survival))
+  prove every band in 0..women.size {
+    later[band].units == cohorts.aged_into(women, assumptions.female.survival, band)
+  }
+
+  spec whole = twice_yearly_below(women, assumptions, women.size)
+  prove whole >= 0
+  prove 2 * births_due(women, assumptions) >= whole - 1
 
   var twice_yearly: Headcount = 0
   for band, rate in assumptions.birth_rates {
+    invariant twice_yearly.units == twice_yearly_below(women, assumptions, band)
+
     mothers: People = women[band] + later[band]
+    prove twice_yearly_in(women, assumptions, band)
+      == nearest(mothers.units * rate.units, 1_000_000_000_000)
+    prove twice_yearly.units + twice_yearly_in(women, assumptions, band)
+      == twice_yearly_below(women, assumptions, band + 1)
+    prove twice_yearly_below(women, assumptions, band + 1) <= whole
     in_band = mothers.mul(rate, :half_even) else fail StepError.too_large
+    prove in_band.units == twice_yearly_in(women, assumptions, band)
     twice_yearly = twice_yearly.checked_add(in_band) else fail StepError.too_large
   }
 

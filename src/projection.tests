@@ -38,6 +38,13 @@ test "growth beyond what can be counted stops the run" {
   expect project(village(), booming, 100) fails Stopped { reason: :too_large, .. }
 }
 
+test "births that only overflow once the bands are added up stop the run" {
+  var booming = assumptions()
+  booming.birth_rates = [0, 5_000_000, 5_000_000]
+  start = Population { female: [0, 1_000_000, 200_000], male: [0, 0, 0] }
+  expect project(start, booming, 1) fails Stopped { period: 1, reason: :too_large }
+}
+
 test "the largest figures don't overflow" {
   var extreme = assumptions()
   extreme.step = each(1, 2, Int.max_value())
