@@ -86,8 +86,78 @@ fn count_births(women: [Headcount], assumptions: Assumptions) -> Headcount {
   births
 }
 
+// Where one sex's band ends up after a step. The babies who aren't girls are boys.
+pub spec fn group_due(start: Population, assumptions: Assumptions, sex: Sex, band: Int) -> Int {
+  births = births_due(start.female, assumptions)
+  girls = times(births, assumptions.girl_share)
+  match sex {
+    :female => cohorts.due(start.female, girls, assumptions.female, band)
+    :male => cohorts.due(start.male, births - girls, assumptions.male, band)
+  }
+}
+
+spec fn deaths_due(start: Population, assumptions: Assumptions) -> Int {
+  births = births_due(start.female, assumptions)
+  girls = times(births, assumptions.girl_share)
+  cohorts.deaths_due(start.female, girls, assumptions.female)
+    + cohorts.deaths_due(start.male, births - girls, assumptions.male)
+}
+
+spec fn headcount(population: Population) -> Int {
+  population.female.sum().units + population.male.sum().units
+}
+
+spec fn net_migration(assumptions: Assumptions) -> Int {
+  assumptions.female.migration.sum().units + assumptions.male.migration.sum().units
+}
+
+// Every figure of `period` is the one that the tables give for a step from `start`.
+pub spec fn follows(start: Population, assumptions: Assumptions, period: Period) -> Bool {
+  opaque
+  end = period.population
+  end.female.size == start.female.size
+    and every band in 0..end.female.size {
+      end.female[band].units == group_due(start, assumptions, :female, band)
+        and end.male[band].units == group_due(start, assumptions, :male, band)
+    }
+    and period.totals.start.units == headcount(start)
+    and period.totals.births.units == births_due(start.female, assumptions)
+    and period.totals.deaths.units == deaths_due(start, assumptions)
+    and period.totals.migration.units == net_migration(assumptions)
+    and period.totals.end.units == headcount(end)
+    and period.totals.births <= max_people
+    and period.totals.end <= max_people
+}
+
+// None of this sex's bands that are younger than `limit` would go below zero.
+spec fn is_enough(start: Population, assumptions: Assumptions, sex: Sex, limit: Int) -> Bool {
+  every band in 0..limit { group_due(start, assumptions, sex, band) >= 0 }
+}
+
+// `reason` is true of a step from `start`. A group that's named is the youngest female one that
+// would be negative, or else the youngest male one.
+pub spec fn is_true_reason(start: Population, assumptions: Assumptions, reason: StepError) -> Bool {
+  opaque
+  bands = start.female.size
+  births = births_due(start.female, assumptions)
+  match reason {
+    :negative(sex, shortfall) => shortfall.band < bands
+      and shortfall.would_be.units == group_due(start, assumptions, sex, shortfall.band)
+      and shortfall.would_be < 0
+      and is_enough(start, assumptions, sex, shortfall.band)
+      and (sex is :female or is_enough(start, assumptions, :female, bands))
+    :too_large => {
+      end = headcount(start) + births - deaths_due(start, assumptions) + net_migration(assumptions)
+      none_negative = every sex: Sex { is_enough(start, assumptions, sex, bands) }
+      births > max_people.units or (none_negative and end > max_people.units)
+    }
+  }
+}
+
 fn advance(start: Population, assumptions: Assumptions) -> Period {
   require start.female.size == assumptions.birth_rates.size
+  claim if succeeds { follows(start, assumptions, result) }
+  claim if fails reason { is_true_reason(start, assumptions, reason) }
   claim if succeeds {
     balances_exactly(result.totals)
       and result.totals.start == start.total()
@@ -118,14 +188,58 @@ fn advance(start: Population, assumptions: Assumptions) -> Period {
   Period { totals, population }
 }
 
+// The population once `done` of these periods have passed.
+pub spec fn after(start: Population, periods: [Period], done: Int) -> Population {
+  if 0 < done <= periods.size { periods[done - 1].population } else { start }
+}
+
+// Each period follows from the one before it, and the first from `start`.
+pub spec fn is_projection(start: Population, assumptions: Assumptions, periods: [Period]) -> Bool {
+  every done, period in periods { follows(after(start, periods, done), assumptions, period) }
+}
+
+// All the periods before the one that's named can be projected, and the reason is true of that one.
+pub spec fn is_true_stop(start: Population, assumptions: Assumptions, stopped: Stopped) -> Bool {
+  any earlier: List<Period> {
+    earlier.size == stopped.period - 1
+      and is_projection(start, assumptions, earlier)
+      and is_true_reason(after(start, earlier, earlier.size), assumptions, stopped.reason)
+  }
+}
+
 // The start's total, and the sizes of all the migration figures added up, must each be within
 // `max_people`, so that no sum overflows.
 pub fn project(start: Population, assumptions: Assumptions, count: Int) -> List<Period> {
   require start.female.size == assumptions.birth_rates.size, count >= 0
-  claim if succeeds { result.size == count }
+  claim if succeeds {
+    result.size == count and is_projection(start, assumptions, result)
+  }
+
+  claim if fails stopped {
+    1 <= stopped.period <= count and is_true_stop(start, assumptions, stopped)
+  }
+
   claim if succeeds {
     every period in result {
       balances_exactly(period.totals) and period.totals.end == period.population.total()
+    }
+  }
+
+  // Only departures can make a group negative, and it's never short by more than those who leave.
+  claim if fails Stopped { reason: :negative(sex, shortfall), .. } {
+    migration = if sex is :female {
+      assumptions.female.migration
+    } else {
+      assumptions.male.migration
+    }
+
+    shortfall.band < migration.size and migration[shortfall.band] <= shortfall.would_be < 0
+  }
+
+  // Nobody comes back to life, and no more people die than were there or were born.
+  claim if succeeds {
+    every period in result {
+      0 <= period.totals.deaths <= period.totals.start + period.totals.births
     }
   }
 
@@ -138,6 +252,8 @@ pub fn project(start: Population, assumptions: Assumptions, count: Int) -> List<
 
   var periods = List<Period>()
   for done in 0..count {
+    invariant periods.size == done and is_projection(start, assumptions, periods)
+
     current = if done == 0 { start } else { periods[done - 1].population }
     next = advance(current, assumptions) catch reason { fail Stopped { period: done + 1, reason } }
     periods.push(next)

@@ -32,6 +32,21 @@ test "a negative group is named, with its period" {
   }
 }
 
+test "of several negative groups, the youngest female one is named" {
+  var leaving = assumptions()
+  leaving.male.migration = [-1000, -1000, -1000]
+  expect project(village(), leaving, 1) fails Stopped {
+    period: 1,
+    reason: :negative(:male, Shortfall { band: 0, would_be: -930.4 }),
+  }
+
+  leaving.female.migration = [0, -1000, -1000]
+  expect project(village(), leaving, 1) fails Stopped {
+    period: 1,
+    reason: :negative(:female, Shortfall { band: 1, would_be: -910 }),
+  }
+}
+
 test "growth beyond what can be counted stops the run" {
   var booming = assumptions()
   booming.birth_rates = List.filled(3, each(1, 9_000_000))
