@@ -57,9 +57,22 @@ pub spec fn is_laid_out(bands: [Band], step: Int) -> Bool {
   bands.size > 0 and every at in 0..bands.size { is_in_place(bands, at, step) }
 }
 
+// Each age from birth on is in just one of these bands, whatever their widths. They're in order.
+pub spec fn covers_each_age_once(bands: [Band]) -> Bool {
+  bands.size > 0
+    and bands[0].first == 0
+    and bands[bands.size - 1].last is none
+    and every at in 1..bands.size { meets(bands[at - 1], bands[at]) }
+}
+
+pub spec fn meets(younger: Band, older: Band) -> Bool {
+  younger.last is some(last) and younger.first <= last and last + 1 == older.first
+}
+
 // Checks one table's bands, which are given youngest first.
 pub fn check_layout(bands: [Band], step: Years) {
   claim succeeds == is_laid_out(bands, step)
+  claim if succeeds { covers_each_age_once(bands) }
 
   youngest = bands.first() else fail LayoutError.empty
   if youngest.first > 0 { fail LayoutError.gap(0, youngest.first - 1) }
@@ -87,5 +100,15 @@ pub proof fn each_age_has_one_band(bands: [Band], step: Years, age: Age) {
   require is_laid_out(bands, step)
   claim every at in 0..bands.size {
     holds_age(bands[at], age) == (at == min(age / step, bands.size - 1))
+  }
+}
+
+// Any band ends before any later one starts.
+pub proof fn are_in_order(bands: [Band]) {
+  require covers_each_age_once(bands)
+  claim every older in 0..bands.size {
+    every younger in 0..older {
+      bands[younger].last is some(last) and bands[younger].first <= last < bands[older].first
+    }
   }
 }

@@ -1,3 +1,5 @@
+import ./numbers { People }
+
 fn grouping(splits: [Age]) -> Grouping {
   layout = "0-4 5-9 10-14 15+".words().map(label => bands.parse(label) else panic("not a band"))
   Grouping.new(layout, splits)
@@ -21,4 +23,15 @@ test "a group has the people of its bands" {
 test "a band can't be split" {
   expect grouping([5, 7]) fails NotAnEdge { age: 7 }
   expect grouping([20]) fails NotAnEdge { age: 20 }
+}
+
+test "every choice of splits gives each group the bands that its label names" {
+  edges: List<Age> = [0, 5, 10, 15]
+  splits = edges.filter(_ => each(false, true))
+  chosen = grouping(splits)
+  counts = chosen.apply(Population { female: [1, 2, 4, 8], male: [0, 0, 0, 0] }).female
+  for group, ages in chosen.ages {
+    named = [0, 1, 2, 3].filter(band => ages.first <= band * 5 <= (ages.last else 15))
+    expect counts[group] == People(named.sum(band => 1 << band))
+  }
 }

@@ -9,6 +9,7 @@ import ./tables { Kind, Row, Table, TableError }
 pub data Sources { population: Text, fertility: Text, survival: Text, migration: Text }
 
 pub data Inputs { bands: List<Band>, start: Population, assumptions: Assumptions }
+  where start.female.size == bands.size, assumptions.birth_rates.size == bands.size
 
 const sexes: [Str] = ["female", "male"]
 
@@ -65,7 +66,9 @@ fn schedule(column: Size, newborn: Row, survival: Table, migration: Table) -> Sc
 }
 
 pub fn load(sources: Sources, step: Years, girl_share: Fraction) -> Inputs {
-  claim if succeeds { bands.is_laid_out(result.bands, step) }
+  claim if succeeds {
+    bands.is_laid_out(result.bands, step) and bands.covers_each_age_once(result.bands)
+  }
 
   population_rows = tables.read_rows(:population, sources.population, sexes)
   population = tables.arrange(:population, population_rows, step)

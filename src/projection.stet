@@ -221,7 +221,9 @@ pub fn project(start: Population, assumptions: Assumptions, count: Int) -> List<
 
   claim if succeeds {
     every period in result {
-      balances_exactly(period.totals) and period.totals.end == period.population.total()
+      balances_exactly(period.totals)
+        and period.totals.end == period.population.total()
+        and period.population.female.size == start.female.size
     }
   }
 

@@ -69,7 +69,9 @@ fn cell_in(reader: csv.Reader, kind: Kind, column: Str) -> Cell {
 
 // Puts the rows in order of age, and checks their bands.
 pub fn arrange(kind: Kind, rows: [Row], step: Years) -> Table {
-  claim if succeeds { bands.is_laid_out(result.bands, step) }
+  claim if succeeds {
+    bands.is_laid_out(result.bands, step) and bands.covers_each_age_once(result.bands)
+  }
 
   var labeled = rows.map(row => (row.age.band(), row))
   labeled.sort_by(((band, _)) => band.first)
