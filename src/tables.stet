@@ -7,6 +7,9 @@ pub type Kind = population | fertility | survival | migration
 
 pub data TableError { kind: Kind, line: Int? = none, message: Text }
 
+// A row as it's written in the file, without the spaces around its cells.
+pub data Line { number: Int, cells: List<Text> }
+
 pub data Cell { kind: Kind, line: Int, column: Text, text: Text }
 
 // The figures are in the order that their columns were asked for.
@@ -37,34 +40,62 @@ fn Cell.band(self) -> Band {
   bands.parse(@text) else fail @is_not("an age band, such as 5-9, 5 to 9, 7 or 85+")
 }
 
-// Returns each row's age and its cells in `columns`. Other columns are ignored.
-pub fn read_rows(kind: Kind, text: Str, columns: [Str]) -> List<Row> {
-  var rows = List<Row>()
+// Returns the rows that aren't blank, starting with the header.
+pub fn split_lines(kind: Kind, text: Str) -> List<Line> {
+  strict = csv.repair(text, ',', csv.Leniency { trim_around_quotes: true })
+  var reader = csv.reader(strict, ','), lines = List<Line>()
   {
-    var reader = csv.named_reader(text, ',')
-    reader.rename_columns(name => name.trim().lower_ascii())
-    for column in ["age"] + columns {
-      if not reader.names.any(name => name == column) {
-        fail TableError { kind, message: "the header has no column called {column}" }
-      }
-    }
-
     while reader.next() {
       // A spreadsheet exports an empty row as a line of commas.
       if reader.row.all(cell => cell.is_blank()) { continue }
-      figures = columns.map(column => cell_in(reader, kind, column))
-      rows.push(Row { age: cell_in(reader, kind, "age"), figures })
+      lines.push(Line { number: reader.line, cells: reader.row.map(cell => Text(cell.trim())) })
     }
   } catch csv.ParseError(e) {
     fail TableError { kind, line: e.line, message: "{e.kind.message()}" }
   }
 
-  rows
+  lines
 }
 
-fn cell_in(reader: csv.Reader, kind: Kind, column: Str) -> Cell {
-  text = reader.get(column) else panic("the header has this column")
-  Cell { kind, line: reader.line, column, text: text.trim() }
+fn find_column(kind: Kind, header: Line, column: Str) -> Size {
+  headings = header.cells.map(cell => cell.lower_ascii())
+  at = headings.find_where(heading => heading == column)
+    else fail TableError { kind, message: "the header has no column called {column}" }
+
+  if headings[at + 1..].any(heading => heading == column) {
+    fail TableError { kind, line: header.number, message: "two columns are called {column}" }
+  }
+
+  at
+}
+
+// Returns each row's age and its cells in `columns`. Other columns are ignored.
+pub fn read_rows(kind: Kind, text: Str, columns: [Str]) -> List<Row> {
+  lines = split_lines(kind, text)
+  header = lines.first()
+    else fail TableError { kind, message: "the header has no column called age" }
+  age_at = find_column(kind, header, "age")
+  places = columns.map(column => find_column(kind, header, column))
+
+  var rows = List<Row>()
+  for line in lines[1..] {
+    if line.cells.size != header.cells.size {
+      message = "a row has a different number of cells than the header"
+      fail TableError { kind, line: line.number, message }
+    }
+
+    age = Cell { kind, line: line.number, column: "age", text: line.cells[age_at] }
+    figures = List.filled_by(columns.size, at => Cell {
+      kind,
+      line: line.number,
+      column: columns[at],
+      text: line.cells[places[at]],
+    })
+
+    rows.push(Row { age, figures })
+  }
+
+  rows
 }
 
 // Puts the rows in order of age, and checks their bands.

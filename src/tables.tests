@@ -16,6 +16,25 @@ test "a spreadsheet's export is read" {
   expect counts("\u{feff}Age, Female\r\n0 to 4, 1.5\r\n\r\n\"5+\",2\r\n,\r\n") == [1.5, 2]
 }
 
+test "a blank row is ignored, wherever it is and however many cells it has" {
+  blank = each("", "  ", "\t", ",", " , ,,")
+  expect counts("{blank}\nage,female\n0-4,1\n{blank}\n5+,2\n{blank}") == [1, 2]
+}
+
+test "spaces around a quoted cell are ignored" {
+  expect counts("\u{feff}\"age\", \"female\", note\n \"0+\" , \"1\" , \"a, b\"\n") == [1]
+}
+
+test "only the columns that are read need headings of their own" {
+  expect counts("note,age,Note,female,,\na,0+,b,1,,\n") == [1]
+  expect problem("age,female,Female\n0+,1,2\n") == "1: two columns are called female"
+  expect problem("\nage,female,age\n0+,1,0+\n") == "2: two columns are called age"
+}
+
+test "an open quote doesn't swallow the rows after it" {
+  expect problem("age,female,note\n0+,1, \"a\n5+,2,b\n") == "2: a quote isn't closed"
+}
+
 test "a bad cell is named, with its line" {
   expect problem("age,female\n0-4,1\n\n5+,-2\n") == `4: female is "-2", which isn't 0 or more`
   expect problem("age,female\n0+,\n")
