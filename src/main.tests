@@ -100,6 +100,7 @@ test "a period that's outside the tolerance stops the run" with scenarios {
         + "with --decimals 0 its totals are out of balance by 1, "
         + "which is more than the tolerance of 0.5",
     )
+    expect cohort("--decimals 0 --tolerance 0.9999999").stderr.ends_with("tolerance of 0.999999\n")
     expect cohort("--decimals 0 --tolerance 1").stdout.ends_with("556          1\n")
     expect cohort("--tolerance {each("0", "1e-9")}").stdout.ends_with(" 0.000000\n")
   })

@@ -1,4 +1,5 @@
 // Numbers are exact decimals, so that adding them up never loses anybody.
+import decimal
 
 // A projection counts expected people, who needn't be whole.
 pub type People = Decimal(6)
@@ -10,10 +11,22 @@ pub type Fraction = Ratio where 0 <= it <= 1
 // A People holds about nine trillion. Keeping each total to one trillion leaves room to add them.
 pub const max_people: People = 1_000_000_000_000
 
-// Spreadsheets export more decimal places than we keep, so those are rounded and not refused.
-pub fn parse<D: Decimal>(text: Str, rounding: Round = :half_even) -> D? {
+// Spreadsheets export more decimal places than we keep, so those are rounded and not refused. This
+// works on the digits, since a float holds fewer of them than a People does.
+pub fn parse<D: Decimal>(text: Str) -> D? {
   if D.read(text) is some(exact) { return exact }
-  D.from_float(try text.to_float(), rounding)
+
+  written = try decimal.split(text)
+  (digits, scale) = written.significant()
+  kept = digits.size + scale + D.places
+  if digits.is_empty() or kept < 0 { return D.units(0) }
+  if kept >= digits.size { return none }  // It has no extra places, so it's too large.
+
+  units = if kept == 0 { 0 } else { try digits[..kept].to_int() }
+  dropped = digits[kept..]
+  rounds_up = dropped > "5" or (dropped == "5" and units % 2 == 1)
+  size = try units.checked_add(if rounds_up { 1 } else { 0 })
+  D.units(if written.is_negative { -size } else { size })
 }
 
 // `amount / divisor`, to the nearest whole number. A tie goes to the even one.

@@ -7,7 +7,20 @@ test "numbers are read exactly, in the forms that programs export" {
 
 test "extra decimal places are rounded" {
   expect parse<Ratio>("0.66666666666666663") == 0.666666666667
-  expect parse<People>("0.0000019", :floor) == 0.000001
+  expect parse<People>("0.0000019") == 0.000002
+  expect parse<People>(each("-4e-7", "5e-7", "1e-9999", "0e9999")) == 0
+}
+
+test "a number with more digits than a float holds is rounded just once" {
+  expect parse<People>("123456789012.1234564") == 123_456_789_012.123456
+  expect parse<People>("2.00000050000000000001") == 2.000001
+  expect parse<People>(each("9223372036854.7758075", "99999999999999.0000001")) is none
+}
+
+test "reading rounds as the arithmetic does" (billionths: Int, is_tie: Bool) {
+  exact = if is_tie { billionths / 2000 * 1000 + 500 } else { billionths }
+  text = each("{exact}e-9", decimal.text(exact, 9))
+  expect parse<People>(text) == People.from_ratio(exact, 1_000_000_000, :half_even)
 }
 
 test "anything else isn't a number" {
