@@ -57,7 +57,44 @@ pub fn split_lines(kind: Kind, text: Str) -> List<Line> {
   lines
 }
 
+spec fn is_headed(header: Line, at: Int, column: Str) -> Bool {
+  0 <= at < header.cells.size and header.cells[at].lower_ascii() == column
+}
+
+spec fn has_one_column(header: Line, column: Str) -> Bool {
+  any at in 0..header.cells.size { is_only_column(header, at, column) }
+}
+
+spec fn is_only_column(header: Line, at: Int, column: Str) -> Bool {
+  is_headed(header, at, column)
+    and every other in 0..header.cells.size { other == at or not is_headed(header, other, column) }
+}
+
+// The header has each of the columns once, and each row has a cell for each heading.
+spec fn has_columns(lines: [Line], columns: [Str]) -> Bool {
+  lines.size > 0
+    and has_one_column(lines[0], "age")
+    and every column in columns { has_one_column(lines[0], column) }
+    and every at in 1..lines.size { lines[at].cells.size == lines[0].cells.size }
+}
+
+// `cell` is what this line has under the heading `column`, wherever that is in the header.
+spec fn is_under(cell: Cell, column: Str, header: Line, line: Line) -> Bool {
+  cell.line == line.number and cell.column == column and every at, text in line.cells {
+    if is_headed(header, at, column) { cell.text == text }
+  }
+}
+
+spec fn is_read_from(row: Row, columns: [Str], header: Line, line: Line) -> Bool {
+  is_under(row.age, "age", header, line)
+    and row.figures.size == columns.size
+    and every at, column in columns { is_under(row.figures[at], column, header, line) }
+}
+
 fn find_column(kind: Kind, header: Line, column: Str) -> Size {
+  claim succeeds == has_one_column(header, column)
+  claim if succeeds { is_only_column(header, result, column) }
+
   headings = header.cells.map(cell => cell.lower_ascii())
   at = headings.find_where(heading => heading == column)
     else fail TableError { kind, message: "the header has no column called {column}" }
@@ -71,6 +108,19 @@ fn find_column(kind: Kind, header: Line, column: Str) -> Size {
 
 // Returns each row's age and its cells in `columns`. Other columns are ignored.
 pub fn read_rows(kind: Kind, text: Str, columns: [Str]) -> List<Row> {
+  claim if split_lines(kind, text) returns written {
+    succeeds == has_columns(written, columns)
+  } else {
+    fails
+  }
+
+  // No row is lost or repeated, and each figure comes from its own row and column.
+  claim if succeeds {
+    split_lines(kind, text) returns written
+      and result.size == written.size - 1
+      and every at, row in result { is_read_from(row, columns, written[0], written[at + 1]) }
+  }
+
   lines = split_lines(kind, text)
   header = lines.first()
     else fail TableError { kind, message: "the header has no column called age" }
@@ -78,7 +128,11 @@ pub fn read_rows(kind: Kind, text: Str, columns: [Str]) -> List<Row> {
   places = columns.map(column => find_column(kind, header, column))
 
   var rows = List<Row>()
-  for line in lines[1..] {
+  for done, line in lines[1..] {
+    invariant rows.size == done
+    invariant every at, row in rows { is_read_from(row, columns, header, lines[at + 1]) }
+    invariant every at in 1..=done { lines[at].cells.size == header.cells.size }
+
     if line.cells.size != header.cells.size {
       message = "a row has a different number of cells than the header"
       fail TableError { kind, line: line.number, message }
