@@ -112,3 +112,12 @@ pub proof fn are_in_order(bands: [Band]) {
     }
   }
 }
+
+// Sorting a layout's bands by their first ages gives that layout, however they were shuffled.
+pub proof fn has_one_order(sorted: [Band], layout: [Band], step: Years) {
+  require is_laid_out(layout, step), is_permutation(sorted, layout)
+  require every at in 1..sorted.size { sorted[at - 1].first <= sorted[at].first }
+  claim sorted == layout
+
+  permutation_sorted(sorted, layout, (a, b) => a.first < b.first)
+}

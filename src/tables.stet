@@ -152,15 +152,71 @@ pub fn read_rows(kind: Kind, text: Str, columns: [Str]) -> List<Row> {
   rows
 }
 
+spec fn is_for(row: Row, band: Band) -> Bool { bands.parse(row.age.text) == band }
+
+spec fn band_of(row: Row) -> Band { bands.parse(row.age.text) else Band { first: 0, last: none } }
+
+// There's one row for each of these bands, in any order, and no other row.
+pub spec fn has_bands(rows: [Row], layout: [Band]) -> Bool {
+  opaque
+  every row in rows { bands.parse(row.age.text) is not none }
+    and is_permutation(rows.map(row => band_of(row)), layout)
+}
+
+// The row that has this band in its age column.
+pub spec fn row_for(rows: [Row], band: Band) -> Row? {
+  opaque
+  rows.first_where(row => is_for(row, band))
+}
+
 // Puts the rows in order of age, and checks their bands.
 pub fn arrange(kind: Kind, rows: [Row], step: Years) -> Table {
   claim if succeeds {
     bands.is_laid_out(result.bands, step) and bands.covers_each_age_once(result.bands)
   }
 
+  // No row is lost or repeated, and each stays with its own band.
+  claim if succeeds {
+    has_bands(rows, result.bands) and is_permutation(result.rows, rows)
+  }
+
+  claim if succeeds {
+    every at, band in result.bands { row_for(rows, band) == result.rows[at] }
+  }
+
+  // The right bands are accepted in any order.
+  claim every wanted: List<Band> {
+    if bands.is_laid_out(wanted, step) and has_bands(rows, wanted) {
+      succeeds and result.bands == wanted
+    }
+  }
+
   var labeled = rows.map(row => (row.age.band(), row))
+  spec unsorted = labeled
+  prove unsorted.map(((band, _)) => band) == rows.map(row => band_of(row))
+  prove unsorted.map(((_, row)) => row) == rows
   labeled.sort_by(((band, _)) => band.first)
+  proof permutation_map(labeled, unsorted, ((band, _)) => band)
+  proof permutation_map(labeled, unsorted, ((_, row)) => row)
+  prove every pair in labeled { is_for(pair.1, pair.0) }
   layout = labeled.map(((band, _)) => band)
+  prove is_permutation(layout, rows.map(row => band_of(row)))
+  prove has_bands(rows, layout)
+  prove every wanted: List<Band> {
+    if bands.is_laid_out(wanted, step) and has_bands(rows, wanted) { layout == wanted }
+  } by {
+    permutation_transitive(layout, rows.map(row => band_of(row)), wanted)
+    bands.has_one_order(layout, wanted, step)
+  }
+
   bands.check_layout(layout, step) catch e { fail TableError { kind, message: e.message() } }
+  proof bands.are_in_order(layout)
+  proof permutation_has_same_items(labeled, unsorted)
+  prove every at, band in layout {
+    every row in rows {
+      if is_for(row, band) { row == labeled[at].1 }
+    }
+  }
+
   Table { bands: layout, rows: labeled.map(((_, row)) => row) }
 }
