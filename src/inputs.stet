@@ -1,9 +1,9 @@
 // Checks the four tables against each other, and gathers them into what a projection needs.
 import ./bands { Band, Years }
 import ./cohorts { Schedule }
-import ./numbers { Fraction, People, max_people }
+import ./numbers { Fraction, Headcount, Rate, max_people }
 import ./projection { Assumptions, Population }
-import ./tables { Kind, Row, Table, TableError }
+import ./tables { Kind, Row, Table, TableError, people_in, ratio_in, row_for }
 
 // The text of each table.
 pub data Sources { population: Text, fertility: Text, survival: Text, migration: Text }
@@ -13,9 +13,20 @@ pub data Inputs { bands: List<Band>, start: Population, assumptions: Assumptions
 
 const sexes: [Str] = ["female", "male"]
 
+// The claims below find a sex's figure by its place in this list.
+claim sexes.size == 2 and sexes[0] == "female" and sexes[1] == "male"
+
 fn arrange_to_match(kind: Kind, rows: [Row], population: [Band], step: Years) -> Table {
   require population.size > 0
-  claim if succeeds { result.bands == population }
+  proved require bands.is_laid_out(population, step)
+  claim succeeds == tables.has_bands(rows, population)
+  claim if succeeds {
+    result.bands == population and is_permutation(result.rows, rows)
+  }
+
+  claim if succeeds {
+    every at, band in population { tables.row_for(rows, band) == result.rows[at] }
+  }
 
   sheet = tables.arrange(kind, rows, step)
   if sheet.bands != population {
@@ -34,6 +45,9 @@ fn arrange_to_match(kind: Kind, rows: [Row], population: [Band], step: Years) ->
 fn is_newborn(row: Row) -> Bool { row.age.text.lower_ascii() == "newborn" }
 
 fn newborn_row(survival: [Row]) -> Row {
+  claim succeeds == (survival.count(row => is_newborn(row)) == 1)
+  claim if succeeds { survival.first_where(row => is_newborn(row)) == result }
+
   found = survival.filter(row => is_newborn(row))
   if found.get(1) is some(second) {
     fail TableError { kind: :survival, line: second.age.line, message: "a second newborn row" }
@@ -58,6 +72,14 @@ fn check_size(kind: Kind, sheet: Table) {
 }
 
 fn schedule(column: Size, newborn: Row, survival: Table, migration: Table) -> Schedule {
+  claim if succeeds {
+    ratio_in(newborn, column) == result.newborn_survival
+      and result.survival.size == survival.rows.size
+      and result.migration.size == migration.rows.size
+      and every at, row in survival.rows { ratio_in(row, column) == result.survival[at] }
+      and every at, row in migration.rows { people_in(row, column) == result.migration[at] }
+  }
+
   Schedule {
     newborn_survival: newborn.figures[column].fraction(),
     survival: survival.rows.map(row => row.figures[column].fraction()),
@@ -65,9 +87,69 @@ fn schedule(column: Size, newborn: Row, survival: Table, migration: Table) -> Sc
   }
 }
 
+fn headcounts(column: Size, population: Table) -> List<Headcount> {
+  claim if succeeds {
+    result.size == population.rows.size
+      and every at, row in population.rows { people_in(row, column) == result[at] }
+  }
+
+  population.rows.map(row => row.figures[column].headcount())
+}
+
+fn rates(fertility: Table) -> List<Rate> {
+  claim if succeeds {
+    result.size == fertility.rows.size
+      and every at, row in fertility.rows { ratio_in(row, 0) == result[at] }
+  }
+
+  fertility.rows.map(row => row.figures[0].rate())
+}
+
+spec fn banded(survival: [Row]) -> [Row] { survival.filter(row => not is_newborn(row)) }
+
 pub fn load(sources: Sources, step: Years, girl_share: Fraction) -> Inputs {
   claim if succeeds {
     bands.is_laid_out(result.bands, step) and bands.covers_each_age_once(result.bands)
+  }
+
+  claim if succeeds {
+    result.assumptions.step == step and result.assumptions.girl_share == girl_share
+  }
+
+  // Each figure is the one that's written in its own table, for its own band and sex.
+  claim if succeeds {
+    tables.read_rows(:population, sources.population, sexes) returns rows
+      and every at, band in result.bands {
+        people_in(row_for(rows, band), 0) == result.start.female[at]
+          and people_in(row_for(rows, band), 1) == result.start.male[at]
+      }
+  }
+
+  claim if succeeds {
+    tables.read_rows(:fertility, sources.fertility, ["annual_rate"]) returns rows
+      and every at, band in result.bands {
+        ratio_in(row_for(rows, band), 0) == result.assumptions.birth_rates[at]
+      }
+  }
+
+  claim if succeeds {
+    tables.read_rows(:survival, sources.survival, sexes) returns rows
+      and ratio_in(rows.first_where(row => is_newborn(row)), 0)
+        == result.assumptions.female.newborn_survival
+      and ratio_in(rows.first_where(row => is_newborn(row)), 1)
+        == result.assumptions.male.newborn_survival
+      and every at, band in result.bands {
+        ratio_in(row_for(banded(rows), band), 0) == result.assumptions.female.survival[at]
+          and ratio_in(row_for(banded(rows), band), 1) == result.assumptions.male.survival[at]
+      }
+  }
+
+  claim if succeeds {
+    tables.read_rows(:migration, sources.migration, sexes) returns rows
+      and every at, band in result.bands {
+        people_in(row_for(rows, band), 0) == result.assumptions.female.migration[at]
+          and people_in(row_for(rows, band), 1) == result.assumptions.male.migration[at]
+      }
   }
 
   population_rows = tables.read_rows(:population, sources.population, sexes)
@@ -86,14 +168,10 @@ pub fn load(sources: Sources, step: Years, girl_share: Fraction) -> Inputs {
   migration = arrange_to_match(:migration, migration_rows, population.bands, step)
   check_size(:migration, migration)
 
-  start = Population {
-    female: population.rows.map(row => row.figures[0].headcount()),
-    male: population.rows.map(row => row.figures[1].headcount()),
-  }
-
+  start = Population { female: headcounts(0, population), male: headcounts(1, population) }
   assumptions = Assumptions {
     step,
-    birth_rates: fertility.rows.map(row => row.figures[0].rate()),
+    birth_rates: rates(fertility),
     girl_share,
     female: schedule(0, newborn, survival, migration),
     male: schedule(1, newborn, survival, migration),

@@ -22,19 +22,58 @@ fn Cell.is_not(self, wanted: Str) -> TableError {
   TableError { kind: @kind, line: @line, message: "{@column} is \"{@text}\", which isn't {wanted}" }
 }
 
+// What's written in one of a row's figures, as a number of people or as a ratio.
+pub spec fn people_in(row: Row?, column: Int) -> People? {
+  numbers.parse<People>((try (try row).figures.get(column)).text)
+}
+
+pub spec fn ratio_in(row: Row?, column: Int) -> Ratio? {
+  numbers.parse<Ratio>((try (try row).figures.get(column)).text)
+}
+
 pub fn Cell.people(self) -> People {
+  claim if numbers.parse<People>(@text) is some(written) {
+    succeeds and result == written
+  } else {
+    fails
+  }
+
   numbers.parse<People>(@text) else fail @is_not("a number of people, such as 1200 or 35.5")
 }
 
-pub fn Cell.headcount(self) -> Headcount { Headcount.of(@people()) else fail @is_not("0 or more") }
+pub fn Cell.headcount(self) -> Headcount {
+  claim if numbers.parse<People>(@text) is some(written) and written >= 0 {
+    succeeds and result == written
+  } else {
+    fails
+  }
+
+  Headcount.of(@people()) else fail @is_not("0 or more")
+}
 
 fn Cell.ratio(self) -> Ratio {
   numbers.parse<Ratio>(@text) else fail @is_not("a decimal number, such as 0.95")
 }
 
-pub fn Cell.rate(self) -> Rate { Rate.of(@ratio()) else fail @is_not("0 or more") }
+pub fn Cell.rate(self) -> Rate {
+  claim if numbers.parse<Ratio>(@text) is some(written) and written >= 0 {
+    succeeds and result == written
+  } else {
+    fails
+  }
 
-pub fn Cell.fraction(self) -> Fraction { Fraction.of(@ratio()) else fail @is_not("from 0 to 1") }
+  Rate.of(@ratio()) else fail @is_not("0 or more")
+}
+
+pub fn Cell.fraction(self) -> Fraction {
+  claim if numbers.parse<Ratio>(@text) is some(written) and 0 <= written <= 1 {
+    succeeds and result == written
+  } else {
+    fails
+  }
+
+  Fraction.of(@ratio()) else fail @is_not("from 0 to 1")
+}
 
 fn Cell.band(self) -> Band {
   bands.parse(@text) else fail @is_not("an age band, such as 5-9, 5 to 9, 7 or 85+")
