@@ -1,9 +1,9 @@
 // Checks the four tables against each other, and gathers them into what a projection needs.
 import ./bands { Band, Years }
 import ./cohorts { Schedule }
-import ./numbers { Fraction, Headcount, Rate, max_people }
+import ./numbers { Fraction, Headcount, People, Rate, max_people }
 import ./projection { Assumptions, Population }
-import ./tables { Kind, Row, Table, TableError, people_in, ratio_in, row_for }
+import ./tables { Kind, Row, Table, TableError, has_bands, people_in, ratio_in, row_for }
 
 // The text of each table.
 pub data Sources { population: Text, fertility: Text, survival: Text, migration: Text }
@@ -19,13 +19,13 @@ claim sexes.size == 2 and sexes[0] == "female" and sexes[1] == "male"
 fn arrange_to_match(kind: Kind, rows: [Row], population: [Band], step: Years) -> Table {
   require population.size > 0
   proved require bands.is_laid_out(population, step)
-  claim succeeds == tables.has_bands(rows, population)
+  claim succeeds == has_bands(rows, population)
   claim if succeeds {
     result.bands == population and is_permutation(result.rows, rows)
   }
 
   claim if succeeds {
-    every at, band in population { tables.row_for(rows, band) == result.rows[at] }
+    every at, band in population { row_for(rows, band) == result.rows[at] }
   }
 
   sheet = tables.arrange(kind, rows, step)
@@ -47,6 +47,11 @@ fn is_newborn(row: Row) -> Bool { row.age.text.lower_ascii() == "newborn" }
 fn newborn_row(survival: [Row]) -> Row {
   claim succeeds == (survival.count(row => is_newborn(row)) == 1)
   claim if succeeds { survival.first_where(row => is_newborn(row)) == result }
+  claim if succeeds {
+    every row in survival {
+      if is_newborn(row) { row == result }
+    }
+  }
 
   found = survival.filter(row => is_newborn(row))
   if found.get(1) is some(second) {
@@ -56,22 +61,59 @@ fn newborn_row(survival: [Row]) -> Row {
   found.first() else fail TableError { kind: :survival, message: "no row has the age newborn" }
 }
 
+spec fn is_number(row: Row, column: Int) -> Bool { people_in(row, column) is not none }
+spec fn is_headcount(row: Row, column: Int) -> Bool { people_in(row, column) is some(n) and n >= 0 }
+spec fn is_rate(row: Row, column: Int) -> Bool { ratio_in(row, column) is some(n) and n >= 0 }
+
+spec fn is_fraction(row: Row, column: Int) -> Bool {
+  ratio_in(row, column) is some(n) and 0 <= n <= 1
+}
+
+// A row's two figures added up without their signs, in millionths of a person.
+spec fn size_of(row: Row) -> Int {
+  claim result >= 0
+
+  (people_in(row, 0) else 0).units.abs() + (people_in(row, 1) else 0).units.abs()
+}
+
+spec fn is_countable(rows: [Row]) -> Bool {
+  every row in rows { is_number(row, 0) and is_number(row, 1) }
+    and rows.sum(row => size_of(row)) <= max_people.units
+}
+
 // Departures count as much as arrivals, so that no sum of a table's figures can overflow.
 fn check_size(kind: Kind, sheet: Table) {
-  var room = max_people
-  for row in sheet.rows {
-    for cell in row.figures {
-      people = cell.people()
-      if people > room or people < -room {
-        fail TableError { kind, message: "its figures come to more than a trillion people" }
-      }
+  proved require every row in sheet.rows { row.figures.size == 2 }
+  claim succeeds == is_countable(sheet.rows)
 
-      room -= people.abs()
+  var room = max_people
+  for done, row in sheet.rows {
+    invariant room >= 0
+      and room.units == max_people.units - sheet.rows[..done].sum(each => size_of(each))
+    invariant every at in 0..done {
+      is_number(sheet.rows[at], 0) and is_number(sheet.rows[at], 1)
     }
+
+    prove sheet.rows[..done].sum(each => size_of(each)) + size_of(row)
+      <= sheet.rows.sum(each => size_of(each))
+    room = room_after(kind, row.figures[0].people(), room)
+    room = room_after(kind, row.figures[1].people(), room)
   }
 }
 
+fn room_after(kind: Kind, people: People, room: People) -> People {
+  if people > room or people < -room {
+    fail TableError { kind, message: "its figures come to more than a trillion people" }
+  }
+
+  room - people.abs()
+}
+
 fn schedule(column: Size, newborn: Row, survival: Table, migration: Table) -> Schedule {
+  claim succeeds
+    == (is_fraction(newborn, column)
+      and every row in survival.rows { is_fraction(row, column) }
+      and every row in migration.rows { is_number(row, column) })
   claim if succeeds {
     ratio_in(newborn, column) == result.newborn_survival
       and result.survival.size == survival.rows.size
@@ -88,6 +130,7 @@ fn schedule(column: Size, newborn: Row, survival: Table, migration: Table) -> Sc
 }
 
 fn headcounts(column: Size, population: Table) -> List<Headcount> {
+  claim succeeds == every row in population.rows { is_headcount(row, column) }
   claim if succeeds {
     result.size == population.rows.size
       and every at, row in population.rows { people_in(row, column) == result[at] }
@@ -97,6 +140,7 @@ fn headcounts(column: Size, population: Table) -> List<Headcount> {
 }
 
 fn rates(fertility: Table) -> List<Rate> {
+  claim succeeds == every row in fertility.rows { is_rate(row, 0) }
   claim if succeeds {
     result.size == fertility.rows.size
       and every at, row in fertility.rows { ratio_in(row, 0) == result[at] }
@@ -107,6 +151,24 @@ fn rates(fertility: Table) -> List<Rate> {
 
 spec fn banded(survival: [Row]) -> [Row] { survival.filter(row => not is_newborn(row)) }
 
+// All four tables can be read, have just the bands of `layout`, and have their figures in range.
+spec fn are_good(sources: Sources, layout: [Band]) -> Bool {
+  tables.read_rows(:population, sources.population, sexes) returns population
+    and has_bands(population, layout)
+    and is_countable(population)
+    and every row in population { is_headcount(row, 0) and is_headcount(row, 1) }
+    and tables.read_rows(:fertility, sources.fertility, ["annual_rate"]) returns fertility
+    and has_bands(fertility, layout)
+    and every row in fertility { is_rate(row, 0) }
+    and tables.read_rows(:survival, sources.survival, sexes) returns survival
+    and has_bands(banded(survival), layout)
+    and survival.count(row => is_newborn(row)) == 1
+    and every row in survival { is_fraction(row, 0) and is_fraction(row, 1) }
+    and tables.read_rows(:migration, sources.migration, sexes) returns migration
+    and has_bands(migration, layout)
+    and is_countable(migration)
+}
+
 pub fn load(sources: Sources, step: Years, girl_share: Fraction) -> Inputs {
   claim if succeeds {
     bands.is_laid_out(result.bands, step) and bands.covers_each_age_once(result.bands)
@@ -114,6 +176,12 @@ pub fn load(sources: Sources, step: Years, girl_share: Fraction) -> Inputs {
 
   claim if succeeds {
     result.assumptions.step == step and result.assumptions.girl_share == girl_share
+  }
+
+  // Only good tables are accepted, and good tables always are.
+  claim if succeeds { are_good(sources, result.bands) }
+  claim every layout: List<Band> {
+    if bands.is_laid_out(layout, step) and are_good(sources, layout) { succeeds }
   }
 
   // Each figure is the one that's written in its own table, for its own band and sex.
@@ -164,6 +232,12 @@ pub fn load(sources: Sources, step: Years, girl_share: Fraction) -> Inputs {
   survival = arrange_to_match(:survival, banded_rows, population.bands, step)
   newborn = newborn_row(survival_rows)
 
+  // The survival table's rows are the newborn row and the banded ones.
+  prove every column in 0..2 {
+    (every row in survival_rows { is_fraction(row, column) })
+      == (is_fraction(newborn, column) and every row in survival.rows { is_fraction(row, column) })
+  }
+
   migration_rows = tables.read_rows(:migration, sources.migration, sexes)
   migration = arrange_to_match(:migration, migration_rows, population.bands, step)
   check_size(:migration, migration)
@@ -177,5 +251,9 @@ pub fn load(sources: Sources, step: Years, girl_share: Fraction) -> Inputs {
     male: schedule(1, newborn, survival, migration),
   }
 
+  prove is_countable(population_rows)
+  prove is_countable(migration_rows)
+  prove every row in population_rows { is_headcount(row, 0) and is_headcount(row, 1) }
+  prove every row in fertility_rows { is_rate(row, 0) }
   Inputs { bands: population.bands, start, assumptions }
 }
