@@ -137,15 +137,18 @@ fn Grouping.add_up(self, counts: [Headcount]) -> List<Headcount> {
   sums
 }
 
+// Each group of `shown` has the people of just the bands that its label names.
+pub spec fn is_grouped(shown: Population, by_band: Population, grouping: Grouping) -> Bool {
+  shown.female.size == grouping.ages.size and every group, ages in grouping.ages {
+    shown.female[group].units == people_aged(ages, grouping.layout, by_band.female)
+      and shown.male[group].units == people_aged(ages, grouping.layout, by_band.male)
+  }
+}
+
 pub fn Grouping.apply(self, population: Population) -> Population {
   proved require population.female.size == @layout.size
 
-  // Each group has the people of just the bands that its label names.
-  claim result.female.size == @ages.size and every group, ages in @ages {
-    result.female[group].units == people_aged(ages, @layout, population.female)
-      and result.male[group].units == people_aged(ages, @layout, population.male)
-  }
-
+  claim is_grouped(result, population, self)
   claim result.female.sum() == population.female.sum()
   claim result.male.sum() == population.male.sum()
 

@@ -47,7 +47,21 @@ fn read_table(path: Path) -> Text {
   io.read_text(path) catch e { fail Failure.bad_input("{e}") }
 }
 
+spec fn was_read(file: cli.File, text: Str) -> Bool {
+  any read_table(path) returned contents { path == file.path() and contents == text }
+}
+
 fn load(options: Options) -> Inputs {
+  // Each table comes from the file that its own option names.
+  claim before inputs.load(sources, step, girl_share) {
+    was_read(options.population, sources.population)
+      and was_read(options.fertility, sources.fertility)
+      and was_read(options.survival, sources.survival)
+      and was_read(options.migration, sources.migration)
+      and step == options.step
+      and Ratio.from_float(options.girl_share, :half_even) == girl_share
+  }
+
   sources = Sources {
     population: read_table(options.population.path()),
     fertility: read_table(options.fertility.path()),
@@ -86,12 +100,31 @@ fn explain(stopped: Stopped, layout: [Band]) -> Text {
   }
 }
 
+// `shown` has each period's own totals, rounded, and they add up within the tolerance.
+spec fn are_checked(
+  shown: [Balanced],
+  periods: [Period],
+  decimals: Decimals,
+  tolerance: Tolerance,
+) -> Bool {
+  shown.size == periods.size and every at, period in periods {
+    balance.is_rounded_from(shown[at].totals, period.totals, decimals)
+      and -tolerance <= shown[at].imbalance <= tolerance
+  }
+}
+
 fn check_balances(
   periods: [Period],
   decimals: Decimals,
   tolerance: Tolerance,
   calendar: Calendar,
 ) -> List<Balanced> {
+  claim succeeds == every period in periods {
+    balance.printed_error(period.totals, decimals) <= tolerance.units
+  }
+
+  claim if succeeds { are_checked(result, periods, decimals, tolerance) }
+
   var checked = List<Balanced>()
   for done, period in periods {
     checked.push(balance.check(period.totals, decimals, tolerance) catch e {
@@ -105,6 +138,53 @@ fn check_balances(
 }
 
 fn run(options: Options) {
+  // Nothing is projected but the tables that were accepted.
+  claim before projection.project(start, assumptions, count) {
+    count == options.periods and any inputs.load(_, _, _) returned given {
+      start == given.start and assumptions == given.assumptions
+    }
+  }
+
+  // The totals that are laid out are the projection's, and are within the user's tolerance.
+  claim before report.totals_table(shown, _, style) {
+    People.from_float(options.tolerance, :floor) is some(tolerance)
+      and tolerance >= 0
+      and any projection.project(_, _, _) returned periods {
+        are_checked(shown, periods, style.decimals, tolerance)
+      }
+  }
+
+  // So are the groups, and each is beside the label for its own ages.
+  claim before Grouping.new(layout, splits) {
+    splits == options.split_at and any inputs.load(_, _, _) returned given { layout == given.bands }
+  }
+
+  claim before report.ages_table(shown, ages, _, _) {
+    any Grouping.new(_, _) returned grouping {
+      ages == grouping.ages and any projection.project(start, _, _) returned periods {
+        shown.size == periods.size + 1 and every done, population in shown {
+          groups.is_grouped(population, projection.after(start, periods, done), grouping)
+        }
+      }
+    }
+  }
+
+  // Nothing is printed, even as CSV of the ages alone, until every period has passed its check.
+  claim before io.with_stdout(_) { check_balances returned _ }
+  claim never uses Stdout except [io.with_stdout]
+
+  // There's no other reason to refuse or stop a run.
+  claim if fails {
+    read_table failed _
+      or inputs.load failed _
+      or Grouping.new failed _
+      or projection.project failed _
+      or check_balances failed _
+      or io.with_stdout failed _
+  }
+
+  claim if options.decimals is none { check_balances never failed }
+
   given = load(options)
   grouping = Grouping.new(given.bands, options.split_at) catch e {
     fail Failure.bad_input("--split-at {e.age}: no band starts at that age")
