@@ -1,5 +1,5 @@
 // What one step does to the people of one sex. Each list has an item for each band, youngest first.
-import ./numbers { Fraction, Headcount, People, share_of, times }
+import ./numbers { Fraction, Headcount, People, max_people, share_of, times }
 
 pub data Schedule { newborn_survival: Fraction, survival: List<Fraction>, migration: List<People> }
   where survival.size == migration.size, survival.size > 0
@@ -37,6 +37,25 @@ pub spec fn due(start: [Headcount], births: Int, schedule: Schedule, band: Int) 
 pub spec fn deaths_due(start: [Headcount], births: Int, schedule: Schedule) -> Int {
   survivors = range_list(0, start.size).sum(band => living(start, schedule.survival, band))
   (start.sum().units - survivors) + (births - times(births, schedule.newborn_survival))
+}
+
+// Arrivals and departures, added up without their signs.
+pub spec fn movers(migration: [People]) -> Int {
+  claim result >= 0
+
+  migration.sum(net => net.units.abs())
+}
+
+// No figure, and no running total of them, is further from zero than that.
+pub proof fn movers_bound_each_sum(migration: [People]) {
+  claim every net in migration { net.units.abs() <= movers(migration) }
+  claim every count in 0..=migration.size {
+    migration[..count].sum().units.abs() <= movers(migration)
+  }
+
+  claim migration.sum().units.abs() <= movers(migration)
+
+  if migration.size > 0 { movers_bound_each_sum(migration[..migration.size - 1]) }
 }
 
 // Returns how many from each band live through the step, by the band that they started in.
@@ -77,6 +96,8 @@ pub fn age(survivors: [Headcount]) -> List<Headcount> {
 
 fn migrate(residents: [Headcount], migration: [People]) -> List<Headcount> {
   require residents.size == migration.size
+  proved require residents.sum() <= max_people * 2, movers(migration) <= max_people.units
+  claim never panics
   claim succeeds == every band in 0..residents.size { residents[band] + migration[band] >= 0 }
   claim if succeeds {
     result.size == residents.size
@@ -90,6 +111,7 @@ fn migrate(residents: [Headcount], migration: [People]) -> List<Headcount> {
       and every younger in 0..band { residents[younger] + migration[younger] >= 0 }
   }
 
+  proof movers_bound_each_sum(migration)
   var end = List<Headcount>()
   for band, count in residents {
     invariant end.size == band
@@ -107,6 +129,10 @@ fn migrate(residents: [Headcount], migration: [People]) -> List<Headcount> {
 // Fails with the youngest band that would be left below zero.
 pub fn advance(start: [Headcount], births: Headcount, schedule: Schedule) -> Outcome {
   require start.size == schedule.survival.size
+  proved require start.sum() <= max_people,
+    births <= max_people,
+    movers(schedule.migration) <= max_people.units
+  claim never panics
   claim succeeds == every band in 0..start.size { due(start, births.units, schedule, band) >= 0 }
   claim if fails Shortfall { band, would_be } {
     band < start.size

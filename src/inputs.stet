@@ -81,6 +81,32 @@ spec fn is_countable(rows: [Row]) -> Bool {
     and rows.sum(row => size_of(row)) <= max_people.units
 }
 
+proof fn population_fits(rows: [Row], female: [Headcount], male: [Headcount]) {
+  require female.size == rows.size, male.size == rows.size
+  require every at, row in rows {
+    people_in(row, 0) == female[at] and people_in(row, 1) == male[at]
+  }
+
+  claim female.sum().units + male.sum().units == rows.sum(row => size_of(row))
+
+  if rows.size > 0 {
+    population_fits(rows[..rows.size - 1], female[..rows.size - 1], male[..rows.size - 1])
+  }
+}
+
+proof fn migration_fits(rows: [Row], female: [People], male: [People]) {
+  require female.size == rows.size, male.size == rows.size
+  require every at, row in rows {
+    people_in(row, 0) == female[at] and people_in(row, 1) == male[at]
+  }
+
+  claim cohorts.movers(female) + cohorts.movers(male) == rows.sum(row => size_of(row))
+
+  if rows.size > 0 {
+    migration_fits(rows[..rows.size - 1], female[..rows.size - 1], male[..rows.size - 1])
+  }
+}
+
 // Departures count as much as arrivals, so that no sum of a table's figures can overflow.
 fn check_size(kind: Kind, sheet: Table) {
   proved require every row in sheet.rows { row.figures.size == 2 }
@@ -184,6 +210,8 @@ pub fn load(sources: Sources, step: Years, girl_share: Fraction) -> Inputs {
     if bands.is_laid_out(layout, step) and are_good(sources, layout) { succeeds }
   }
 
+  claim if succeeds { projection.is_countable(result.start, result.assumptions) }
+
   // Each figure is the one that's written in its own table, for its own band and sex.
   claim if succeeds {
     tables.read_rows(:population, sources.population, sexes) returns rows
@@ -255,5 +283,7 @@ pub fn load(sources: Sources, step: Years, girl_share: Fraction) -> Inputs {
   prove is_countable(migration_rows)
   prove every row in population_rows { is_headcount(row, 0) and is_headcount(row, 1) }
   prove every row in fertility_rows { is_rate(row, 0) }
+  proof population_fits(population.rows, start.female, start.male)
+  proof migration_fits(migration.rows, assumptions.female.migration, assumptions.male.migration)
   Inputs { bands: population.bands, start, assumptions }
 }

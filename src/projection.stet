@@ -54,6 +54,8 @@ pub spec fn births_due(women: [Headcount], assumptions: Assumptions) -> Int {
 
 fn count_births(women: [Headcount], assumptions: Assumptions) -> Headcount {
   require women.size == assumptions.birth_rates.size
+  proved require women.sum() <= max_people
+  claim never panics
   claim succeeds == (births_due(women, assumptions) <= max_people.units)
   claim if succeeds { result.units == births_due(women, assumptions) } else { fails :too_large }
 
@@ -154,8 +156,17 @@ pub spec fn is_true_reason(start: Population, assumptions: Assumptions, reason: 
   }
 }
 
+// The people, and the migrants whichever way they go, are each few enough that no sum overflows.
+pub spec fn is_countable(start: Population, assumptions: Assumptions) -> Bool {
+  headcount(start) <= max_people.units
+    and cohorts.movers(assumptions.female.migration) + cohorts.movers(assumptions.male.migration)
+      <= max_people.units
+}
+
 fn advance(start: Population, assumptions: Assumptions) -> Period {
   require start.female.size == assumptions.birth_rates.size
+  proved require is_countable(start, assumptions)
+  claim never panics
   claim if succeeds { follows(start, assumptions, result) }
   claim if fails reason { is_true_reason(start, assumptions, reason) }
   claim if succeeds {
@@ -165,6 +176,8 @@ fn advance(start: Population, assumptions: Assumptions) -> Period {
       and result.population.female.size == start.female.size
   }
 
+  proof cohorts.movers_bound_each_sum(assumptions.female.migration)
+  proof cohorts.movers_bound_each_sum(assumptions.male.migration)
   births = count_births(start.female, assumptions)
   girls = share_of(births, assumptions.girl_share)
   female = cohorts.advance(start.female, girls, assumptions.female) catch shortfall {
@@ -207,10 +220,10 @@ pub spec fn is_true_stop(start: Population, assumptions: Assumptions, stopped: S
   }
 }
 
-// The start's total, and the sizes of all the migration figures added up, must each be within
-// `max_people`, so that no sum overflows.
 pub fn project(start: Population, assumptions: Assumptions, count: Int) -> List<Period> {
   require start.female.size == assumptions.birth_rates.size, count >= 0
+  proved require is_countable(start, assumptions)
+  claim never panics
   claim if succeeds {
     result.size == count and is_projection(start, assumptions, result)
   }
@@ -254,6 +267,7 @@ pub fn project(start: Population, assumptions: Assumptions, count: Int) -> List<
 
   var periods = List<Period>()
   for done in 0..count {
+    invariant headcount(after(start, periods, done)) <= max_people.units
     invariant periods.size == done and is_projection(start, assumptions, periods)
 
     current = if done == 0 { start } else { periods[done - 1].population }
