@@ -1,3 +1,4 @@
+import ./county { County }
 import ./village
 
 fn edited(kind: Kind, change: fn(Str) -> Text) -> Sources {
@@ -31,6 +32,12 @@ test "each figure lands in its place" {
     female: Schedule { newborn_survival: 0.9, survival: [0.9, 0.8, 0.5], migration: [0, 10, 0] },
     male: Schedule { newborn_survival: 0.8, survival: [0.8, 0.7, 0.4], migration: [0, -5, 0] },
   }
+}
+
+test "good tables are read the same however they're written" (place: County, seed: u64) {
+  loaded = load(place.sources(seed), place.step, place.assumptions().girl_share)
+  expect loaded.start == place.start()
+  expect loaded.assumptions == place.assumptions()
 }
 
 test "every table's bands are checked" {

@@ -1,0 +1,112 @@
+// A generated county, and the many ways in which a planner might write its tables.
+import random
+import ./cohorts { Schedule }
+import ./inputs { Sources }
+import ./numbers { Fraction, Headcount, People, Rate }
+import ./projection { Assumptions, Population }
+
+pub type PerThousand = Int where 0 <= it <= 1000
+pub type Thousandths = Int where 0 <= it <= 9_999_999
+pub type Flow = Int where -20_000 <= it <= 100_000
+pub data Cohort { count: Thousandths, survival: PerThousand, migration: Flow }
+pub data Age { female: Cohort, male: Cohort, births: PerThousand }
+pub type Ages = List<Age> where 1 <= it.size <= 12
+pub type Step = Int where 1 <= it <= 10
+
+// Every figure but the step is in thousandths.
+pub data County { ages: Ages, step: Step, girls: PerThousand, newborn: [PerThousand; 2] }
+
+fn fraction(thousandths: PerThousand) -> Fraction { Fraction.units(thousandths * 1_000_000_000) }
+
+fn schedule(cohorts: [Cohort], newborn: PerThousand) -> Schedule {
+  Schedule {
+    newborn_survival: fraction(newborn),
+    survival: cohorts.map(cohort => fraction(cohort.survival)),
+    migration: cohorts.map(cohort => People.units(cohort.migration * 1000)),
+  }
+}
+
+pub fn County.start(self) -> Population {
+  Population {
+    female: @ages.map(age => Headcount.units(age.female.count * 1000)),
+    male: @ages.map(age => Headcount.units(age.male.count * 1000)),
+  }
+}
+
+pub fn County.assumptions(self) -> Assumptions {
+  Assumptions {
+    step: @step,
+    birth_rates: @ages.map(age => Rate.units(age.births * 1_000_000_000)),
+    girl_share: fraction(@girls),
+    female: schedule(@ages.map(age => age.female), @newborn[0]),
+    male: schedule(@ages.map(age => age.male), @newborn[1]),
+  }
+}
+
+// The label of the bands `from..to`, taken together.
+pub fn County.label(self, from: Int, to: Int) -> Text {
+  (first, last) = (from * @step, to * @step - 1)
+  if to == @ages.size {
+    "{first}+"
+  } else if first == last {
+    "{first}"
+  } else {
+    "{first} to {last}"
+  }
+}
+
+fn pick(edit rng: random.Rng, choices: [Text]) -> Text { choices[rng.below(choices.size)] }
+
+data Entry { age: Text, figures: List<Int> }
+
+// Shuffles the rows and the columns, and adds all that's meant to be ignored.
+fn written(edit rng: random.Rng, headings: [Text], take entries: List<Entry>) -> Text {
+  var header: List<Text> = ["note", "note", "age"]
+  header.extend(headings)
+  var rows = List<List<Text>>()
+  rows.push(header.map(heading => pick(edit rng, [heading, heading.upper_ascii()])))
+  rng.shuffle(edit entries)
+  for entry in entries {
+    var cells: List<Text> = ["7", "", pick(edit rng, [entry.age, entry.age.replace(" to ", "-")])]
+    for figure in entry.figures {
+      cells.push(pick(edit rng, ["{figure}e-3", People.units(figure * 1000).text()]))
+    }
+
+    rows.push(cells)
+  }
+
+  var order = List.filled_by(header.size, at => at)
+  rng.shuffle(edit order)
+  line_end = pick(edit rng, ["\n", "\r\n"])
+  var text = pick(edit rng, ["", "\u{feff}"])
+  for row in rows {
+    if rng.below(4) == 0 { text.add(pick(edit rng, ["", " ", ",,"]) + line_end) }
+    cells = order.map(at => {
+      pick(edit rng, [row[at], " {row[at]} ", "\"{row[at]}\"", " \"{row[at]}\" "])
+    })
+
+    text.add(cells.join(",") + line_end)
+  }
+
+  text
+}
+
+fn County.entries(self, figures: fn(Age) -> List<Int>) -> List<Entry> {
+  List.filled_by(@ages.size, at => Entry { age: @label(at, at + 1), figures: figures(@ages[at]) })
+}
+
+pub fn County.sources(self, seed: u64) -> Sources {
+  var rng = random.new(seed)
+  sexes: List<Text> = ["female", "male"]
+  var survival = @entries(age => [age.female.survival, age.male.survival])
+  survival.push(Entry { age: "newborn", figures: [@newborn[0], @newborn[1]] })
+  Sources {
+    population: written(edit rng, sexes, @entries(age => [age.female.count, age.male.count])),
+    fertility: written(edit rng, ["annual_rate"], @entries(age => [age.births])),
+    survival: written(edit rng, sexes, survival),
+    migration: written(edit rng, sexes, @entries(age => [
+      age.female.migration,
+      age.male.migration,
+    ])),
+  }
+}
