@@ -1,9 +1,13 @@
 // These tests run the real main on a simulated machine.
+import decimal
 import server/scenarios { CommandResult, run_command, start_command, write_file }
+import ./county { County }
+import ./projection { Population }
 import ./village
 
-fn with_village(scene: fn()) {
-  sources = village.sources()
+fn with_village(scene: fn()) { with_tables(village.sources(), scene) }
+
+fn with_tables(sources: Sources, scene: fn()) {
   scenarios.run(main, autostart: false, () => {
     write_file("p.csv", sources.population)
     write_file("f.csv", sources.fertility)
@@ -155,5 +159,86 @@ test "a reader that goes away ends the tool with 141" with scenarios {
     process = start_command(usual)
     process.close_output()
     expect process.wait_for_exit(1m) == 141
+  })
+}
+
+// What follows is a plain model of the printing. Its figures come from `project`, which is proved.
+fn in_places(people: People, places: Decimals) -> Int {
+  people.units.mul_div(1, 10.pow(6 - places), :half_even) else panic("it only gets smaller")
+}
+
+fn model_row(labels: Str, figures: [Int], places: Decimals) -> Text {
+  "{labels},{figures.map(figure => decimal.text(figure, places)).join(",")}\n"
+}
+
+// `edges` has the first band of each group, and then the number of bands.
+fn model_ages(place: County, periods: [Period], edges: [Int], places: Decimals) -> Text {
+  var text = "year,age,female,male,total\n"
+  populations: List<Population> = [place.start()] + periods.map(period => period.population)
+  for done, population in populations {
+    for group in 1..edges.size {
+      (from, to) = (edges[group - 1], edges[group])
+      (female, male) = (population.female[from..to].sum(), population.male[from..to].sum())
+      figures = [female, male, female + male].map(people => in_places(people, places))
+      text.add(model_row("{2030 + done * place.step},{place.label(from, to)}", figures, places))
+    }
+  }
+
+  text
+}
+
+fn model_totals(periods: [Period], step: Int, places: Decimals) -> Text {
+  var text = "period,from,to,start,births,deaths,migration,end,imbalance\n"
+  for done, period in periods {
+    totals = period.totals
+    exact = [totals.start, totals.births, totals.deaths, totals.migration, totals.end]
+    shown = exact.map(people => in_places(people, places))
+    imbalance = shown[4] - (shown[0] + shown[1] - shown[2] + shown[3])
+    year = 2030 + done * step
+    text.add(model_row("{done + 1},{year},{year + step}", shown + [imbalance], places))
+  }
+
+  text
+}
+
+fn model_stop(place: County, stopped: Stopped) -> Text {
+  :negative(sex, shortfall) = stopped.reason else panic("these figures are small")
+  year = 2030 + stopped.period * place.step
+  who = if sex is :female { "females" } else { "males" }
+  "stopped in period {stopped.period} (years {year - place.step} to {year}): "
+    + "{who} aged {place.label(shortfall.band, shortfall.band + 1)} "
+    + "would number {shortfall.would_be.text().without_trailing_zeros()}, "
+    + "as more leave than are there"
+}
+
+test "prints what a plain model does" (place: County, seed: u64, splits: u16, places: Decimals)
+    with scenarios {
+  band_count = place.ages.size
+  all_bands = List.filled_by(band_count, band => band)
+  asked = all_bands.filter(band => ((splits >> band) & 1) == 1)
+  edges = all_bands.filter(band => asked.is_empty() or band == 0 or asked.has(band)) + [band_count]
+  options = "--step {place.step} --girl-share {place.girls}e-3 --periods 3 --tolerance 2e-{places}"
+    + asked.map(band => " --split-at {band * place.step}").join("")
+
+  with_tables(place.sources(seed), () => {
+    periods = projection.project(place.start(), place.assumptions(), 3) catch stopped {
+      expect cohort(options) == failure(1, model_stop(place, stopped))
+      return
+    }
+
+    ages = model_ages(place, periods, edges, places)
+    totals = model_totals(periods, place.step, places)
+    expect cohort("{options} --csv ages") == CommandResult { stdout: ages }
+    expect cohort("{options} --csv totals") == CommandResult { stdout: totals }
+
+    // The text has the same words as the CSV, but for the commas in its numbers.
+    expect cohort(options).stdout.replace(",", "").words().list()
+      == (ages + totals).replace(",", " ").words().list()
+  })
+}
+
+test "the ages alone aren't printed if a period is out of balance" with scenarios {
+  with_village(() => {
+    expect cohort("--decimals 0 --csv ages") == cohort("--decimals 0")
   })
 }
