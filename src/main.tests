@@ -121,6 +121,22 @@ test "runaway growth stops the run" with scenarios {
   })
 }
 
+test "the largest totals are checked, grouped and printed" with scenarios {
+  with_village(() => {
+    write_file("p.csv", "age,female,male\n0-19,0,0\n20-39,1e12,0\n40+,0,0\n")
+    write_file("f.csv", "age,annual_rate\n0-19,0\n20-39,0.1\n40+,0\n")
+    write_file("s.csv", "age,female,male\nnewborn,0,0\n0-19,0,0\n20-39,0,0\n40+,0,0\n")
+    write_file("m.csv", "age,female,male\n0-19,5e11,0\n20-39,0,0\n40+,0,5e11\n")
+    largest = "--periods 1 --split-at 0 --decimals 0"
+    trillion = 1_000_000_000_000
+    expect cohort("{largest} --csv ages").stdout.ends_with(
+      "2030,0+,{trillion},0,{trillion}\n2050,0+,{trillion / 2},{trillion / 2},{trillion}\n"
+    )
+    expect cohort("{largest} --csv totals").stdout
+      .ends_with("2050,{trillion},{trillion},{2 * trillion},{trillion},{trillion},0\n")
+  })
+}
+
 test "a bad table is named, and nothing is projected" with scenarios {
   with_village(() => {
     expect cohort("--step 5")

@@ -125,6 +125,14 @@ test "matches a plain model" (rows: Rows, step: Step, girls: Percent, newborn: [
       births += women * F64(step) * F64(row.births_per_thousand) / 1000.0
     }
 
+    var deaths =
+      births * F64(girls * (100 - newborn[0]) + (100 - girls) * (100 - newborn[1])) / 10_000.0
+    for sex in 0..2 {
+      for at, group in groups[sex] {
+        deaths += counts[sex][at] * F64(100 - group.survival) / 100.0
+      }
+    }
+
     next[0][0] += births * F64(girls * newborn[0]) / 10_000.0
     next[1][0] += births * F64((100 - girls) * newborn[1]) / 10_000.0
     for sex in 0..2 {
@@ -140,6 +148,9 @@ test "matches a plain model" (rows: Rows, step: Step, girls: Percent, newborn: [
 
     last = periods[number - 1]
     expect is_near(last.totals.births, births)
+    expect is_near(last.totals.deaths, deaths)
+    expect last.totals.migration
+      == People(rows.sum(row => row.female.migration + row.male.migration))
     for at in 0..rows.size {
       expect is_near(last.population.female[at], next[0][at])
       expect is_near(last.population.male[at], next[1][at])
