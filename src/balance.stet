@@ -19,6 +19,8 @@ table last_place(decimals: Decimals) -> Int {
 
 // What `people` is printed as, in millionths of a person.
 pub spec fn as_printed(people: People, decimals: Decimals) -> Int {
+  claim 2 * (result - people.units).abs() <= last_place(decimals)
+
   nearest(people.units, last_place(decimals)) * last_place(decimals)
 }
 
@@ -77,6 +79,23 @@ pub spec fn printed_error(exact: Totals, decimals: Decimals) -> Int {
   (as_printed(exact.end, decimals) - added_up).abs()
 }
 
+proof fn rounding_costs_little(exact: Totals, decimals: Decimals) {
+  require balances_exactly(exact)
+  claim printed_error(exact, decimals) <= 2 * last_place(decimals)
+  claim if decimals == 6 { printed_error(exact, decimals) == 0 }
+
+  // The error is a whole number of places, and at most five halves of one.
+  place = last_place(decimals)
+  places = nearest(exact.end.units, place)
+    - nearest(exact.start.units, place)
+    - nearest(exact.births.units, place)
+    + nearest(exact.deaths.units, place)
+    - nearest(exact.migration.units, place)
+  prove printed_error(exact, decimals) == (places * place).abs()
+  prove 2 * printed_error(exact, decimals) <= 5 * place
+  prove -2 <= places <= 2
+}
+
 pub fn check(exact: Totals, decimals: Decimals, tolerance: Tolerance) -> Balanced {
   claim if succeeds { result.tolerance == tolerance }
   claim if succeeds { is_rounded_from(result.totals, exact, decimals) }
@@ -85,6 +104,9 @@ pub fn check(exact: Totals, decimals: Decimals, tolerance: Tolerance) -> Balance
 
   // A sound projection is never refused, unless the user asks for too few decimal places.
   claim if balances_exactly(exact) and decimals >= decimals_for(tolerance) { succeeds }
+
+  // Rounding alone can't take a balanced period outside the tolerance.
+  proof if balances_exactly(exact) { rounding_costs_little(exact, decimals) }
 
   totals = Totals {
     start: rounded(exact.start, decimals),
