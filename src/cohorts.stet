@@ -111,9 +111,9 @@ fn migrate(residents: [Headcount], migration: [People]) -> List<Headcount> {
       and every younger in 0..band { residents[younger] + migration[younger] >= 0 }
   }
 
-  proof movers_bound_each_sum(migration)
   var end = List<Headcount>()
   for band, count in residents {
+    // Each band so far has had just its own migrants.
     invariant end.size == band
     invariant every done in 0..band { end[done] == residents[done] + migration[done] }
     invariant end.sum() == residents[..band].sum() + migration[..band].sum()

@@ -120,8 +120,6 @@ fn check_size(kind: Kind, sheet: Table) {
       is_number(sheet.rows[at], 0) and is_number(sheet.rows[at], 1)
     }
 
-    prove sheet.rows[..done].sum(each => size_of(each)) + size_of(row)
-      <= sheet.rows.sum(each => size_of(each))
     room = room_after(kind, row.figures[0].people(), room)
     room = room_after(kind, row.figures[1].people(), room)
   }

@@ -201,6 +201,12 @@ fn run(options: Options) {
   totals = check_balances(periods, decimals, tolerance, calendar)
   populations =
     [grouping.apply(given.start)] + periods.map(period => grouping.apply(period.population))
+
+  // The start comes first, and then the end of each period.
+  prove populations.size == periods.size + 1 and every done, population in populations {
+    groups.is_grouped(population, projection.after(given.start, periods, done), grouping)
+  }
+
   style = Style { decimals, is_csv: options.csv is not none }
   shown: List<Section> = if options.csv is some(only) { [only] } else { [:ages, :totals] }
   sections = shown.map(section => match section {

@@ -235,12 +235,8 @@ pub fn arrange(kind: Kind, rows: [Row], step: Years) -> Table {
   prove unsorted.map(((band, _)) => band) == rows.map(row => band_of(row))
   prove unsorted.map(((_, row)) => row) == rows
   labeled.sort_by(((band, _)) => band.first)
-  proof permutation_map(labeled, unsorted, ((band, _)) => band)
-  proof permutation_map(labeled, unsorted, ((_, row)) => row)
   prove every pair in labeled { is_for(pair.1, pair.0) }
   layout = labeled.map(((band, _)) => band)
-  prove is_permutation(layout, rows.map(row => band_of(row)))
-  prove has_bands(rows, layout)
   prove every wanted: List<Band> {
     if bands.is_laid_out(wanted, step) and has_bands(rows, wanted) { layout == wanted }
   } by {
