@@ -154,7 +154,7 @@ fn run(options: Options) {
       }
   }
 
-  // So are the groups, and each is beside the label for its own ages.
+  // The groups that are laid out are those that were asked for, with the projection's own people.
   claim before Grouping.new(layout, splits) {
     splits == options.split_at and any inputs.load(_, _, _) returned given { layout == given.bands }
   }
@@ -173,7 +173,8 @@ fn run(options: Options) {
   claim before io.with_stdout(_) { check_balances returned _ }
   claim never uses Stdout except [io.with_stdout]
 
-  // There's no other reason to refuse or stop a run.
+  // A run ends by printing, unless one of these parts has a reason to refuse or stop it.
+  claim if succeeds { io.with_stdout returned _ }
   claim if fails {
     read_table failed _
       or inputs.load failed _
