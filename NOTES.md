@@ -18,14 +18,17 @@
 
 ## Other rules
 - Rows and columns may come in any order. Other columns, blank rows, spaces around a cell and the
-  case of a heading are ignored. An empty cell is refused, and isn't taken as 0.
+  case of a heading are ignored. An empty cell is refused, and isn't taken as 0. A heading may only
+  be repeated if its columns aren't read.
 - A number may have an exponent, but no thousands separator or percent sign. Counts are rounded to 6
   decimal places as they're read, and rates and fractions to 12, before their range is checked. The
   tolerance is rounded down to 6.
 - The population table, the migration table (ignoring signs), a period's births and a period's end
   may each come to a trillion people at most, which is what the exact arithmetic has room for.
-- A group may fall to exactly 0. If several would go below it in one period, the youngest female one
-  is named, or else the youngest male one.
+- A group may fall to exactly 0, as counted to 6 decimal places. If several would go below it in one
+  period, the youngest female one is named, or else the youngest male one.
+- Too many births are reported before a negative group in the same period, and too large an end
+  after it.
 - Balances are checked once all periods are projected, so a negative group is reported first.
 - Each printed figure is rounded by itself, with ties going to the even digit. So the figures by age
   may not add up to a total in the last place, and the tolerance doesn't cover them.

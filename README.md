@@ -70,18 +70,37 @@ tolerance, which stops the run. Rounding is never carried into the next period.
 
 ## What's proved, and what's tested
 Proved, for all inputs:
-- Before rounding, every period balances exactly, ends with the sum of its groups, and starts with
-  the total that the one before it ended with.
-- Given one sex's population and births, each band ends a step with just the survivors from the band
-  below, its migrants, the surviving babies if it's the youngest, and its own survivors if it's the
-  oldest. Deaths are never negative, or more than the people who were there or were born.
-- That step is refused exactly when a band would be negative, and it names such a band.
-- A list of bands is accepted exactly when it has the layout above, in which every age belongs to
-  one band. The check between two tables passes only if their bands are the same.
-- Rounded totals pass the balance check only if they add up within the tolerance, and a balanced
-  period always passes at the decimal places that the program chooses.
-- `--split-at` doesn't change the total of either sex.
+- **Tables.** The four tables are accepted exactly when each has its columns, a cell for each
+  heading in every row, one row for each band of the layout above (and one for newborns' survival),
+  and figures that are in range and come to a trillion people at most. In that layout every age
+  belongs to one band. Each figure is taken from its own table, band and sex, whatever the order of
+  the rows and columns.
+- **Periods.** Every band of both sexes, and the births, deaths and migration, are those that "What
+  a step assumes" gives, from the population that the period before ended with. Each product is
+  rounded to a millionth of a person. Every period balances exactly, and ends with the sum of its
+  groups. Deaths are never negative, or more than the people who were there or were born.
+- **Stops.** A projection stops only in the first period in which a group would be negative, or the
+  births or the people would pass a trillion. The period, sex, band and number that it gives are the
+  true ones. Projecting tables that were accepted never overflows or panics.
+- **The tolerance.** The totals that are checked are the period's own, rounded, and they pass exactly
+  when they add up within the tolerance. They always pass at the decimal places that the program
+  chooses. No table is printed until every period has passed.
+- **Groups.** The `--split-at` groups start at birth and at just the ages that were asked for, and
+  cover every age once. Each has the people of just the bands within its ages. An age is refused
+  only if no band starts at it.
+- **The command** reads each table from the file that its option names, projects just those tables
+  for the periods that were asked for, and hands the groups and the checked totals to the code that
+  prints them. It fails only for one of the reasons above, or if it can't use an option, read a
+  file or write its output.
 
-Only tested: the number of births and their split by sex (by hand, and against a plain model),
-reading the files, giving each check the right table and option, the sex and period in a message,
-which bands `--split-at` joins, the printing, and that the largest figures don't overflow.
+The proofs stop at the text on either side, so these are only tested:
+- Reading the options, splitting a file into cells, and reading a cell as a band, a number or the
+  word `newborn`. The proofs take those answers as given. Generated tables are written in the
+  allowed ways and read back, and damaged ones are tried too.
+- Printing: the labels, years, digits, columns and the sum of the two sexes, and the wording and
+  exit code of each failure. The whole output is compared with a plain model on generated counties.
+- That reading, grouping, checking the tolerance and printing don't panic. Their sums and indexes are
+  checked at run time, and are tested on the largest totals.
+
+The formulas in the claims could be wrong in the same way as the code, so a step is also compared with
+one that was worked by hand, and with a separate model. Memory isn't limited: it grows with the output.
