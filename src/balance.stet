@@ -79,7 +79,7 @@ pub spec fn printed_error(exact: Totals, decimals: Decimals) -> Int {
   (as_printed(exact.end, decimals) - added_up).abs()
 }
 
-proof fn rounding_costs_little(exact: Totals, decimals: Decimals) {
+pub proof fn rounding_costs_little(exact: Totals, decimals: Decimals) {
   require balances_exactly(exact)
   claim printed_error(exact, decimals) <= 2 * last_place(decimals)
   claim if decimals == 6 { printed_error(exact, decimals) == 0 }

@@ -199,6 +199,19 @@ fn run(options: Options) {
     fail stopped_in(stopped.period, calendar, explain(stopped, given.bands))
   }
 
+  // At the decimal places that the program chooses, no period can miss the tolerance.
+  prove if options.decimals is none {
+    every period in periods {
+      balance.printed_error(period.totals, decimals) <= tolerance.units
+    }
+  } by {
+    prove every period in periods {
+      balance.printed_error(period.totals, decimals) <= tolerance.units
+    } by {
+      balance.rounding_costs_little(period.totals, decimals)
+    }
+  }
+
   totals = check_balances(periods, decimals, tolerance, calendar)
   populations =
     [grouping.apply(given.start)] + periods.map(period => grouping.apply(period.population))
