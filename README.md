@@ -82,25 +82,27 @@ Proved, for all inputs:
 - **Stops.** A projection stops only in the first period in which a group would be negative, or the
   births or the people would pass a trillion. The period, sex, band and number that it gives are the
   true ones. Projecting tables that were accepted never overflows or panics.
-- **The tolerance.** The totals that are checked are the period's own, rounded, and they pass exactly
-  when they add up within the tolerance. They always pass at the decimal places that the program
-  chooses. No table is printed until every period has passed.
+- **The tolerance.** The totals that are checked are the period's own, rounded, and they pass
+  exactly when they add up within the tolerance. They always pass at the decimal places that the
+  program chooses. No table is printed until every period has passed.
 - **Groups.** The `--split-at` groups start at birth and at just the ages that were asked for, and
   cover every age once. Each has the people of just the bands within its ages. An age is refused
   only if no band starts at it.
 - **The command** reads each table from the file that its option names, projects just those tables
   for the periods that were asked for, and hands the groups and the checked totals to the code that
-  prints them. It fails only for one of the reasons above, or if it can't use an option, read a
-  file or write its output.
+  prints them. It fails only for one of the reasons above, or if it can't use an option, read a file
+  or write its output.
 
 The proofs stop at the text on either side, so these are only tested:
 - Reading the options, splitting a file into cells, and reading a cell as a band, a number or the
   word `newborn`. The proofs take those answers as given. Generated tables are written in the
   allowed ways and read back, and damaged ones are tried too.
-- Printing: the labels, years, digits, columns and the sum of the two sexes, and the wording and
-  exit code of each failure. The whole output is compared with a plain model on generated counties.
-- That reading, grouping, checking the tolerance and printing don't panic. Their sums and indexes are
-  checked at run time, and are tested on the largest totals.
+- Printing: the labels, years, digits, columns and the sum of the two sexes, and turning each
+  failure, with its period and group, into a message and an exit code. The whole output is compared
+  with a plain model on generated counties.
+- That reading, grouping, checking the tolerance and printing don't panic. Their sums and indexes
+  are checked at run time, and are tested on the largest totals.
 
-The formulas in the claims could be wrong in the same way as the code, so a step is also compared with
-one that was worked by hand, and with a separate model. Memory isn't limited: it grows with the output.
+The formulas in the claims could be wrong in the same way as the code, so a step is also compared
+with one that was worked by hand, and with a separate model. Memory isn't limited: it grows with the
+output.
