@@ -16,6 +16,13 @@ test "a spreadsheet's export is read" {
   expect counts("\u{feff}Age, Female\r\n0 to 4, 1.5\r\n\r\n\"5+\",2\r\n,\r\n") == [1.5, 2]
 }
 
+test "lines may end in CR, as a Mac's spreadsheet writes them, or in CR CR LF" {
+  line_end = each("\r", "\r\r\n")
+  expect counts("age,female\n0-4,1\n5+,2\n".replace("\n", line_end)) == [1, 2]
+  expect problem("age,female\n0-4,1\n\n5+,-2\n".replace("\n", line_end))
+    == `4: female is "-2", which isn't 0 or more`
+}
+
 test "a blank row is ignored, wherever it is and however many cells it has" {
   blank = each("", "  ", "\t", ",", " , ,,")
   expect counts("{blank}\nage,female\n0-4,1\n{blank}\n5+,2\n{blank}") == [1, 2]
