@@ -77,7 +77,7 @@ fn written(edit rng: random.Rng, headings: [Text], take entries: List<Entry>) ->
 
   var order = List.filled_by(header.size, at => at)
   rng.shuffle(edit order)
-  line_end = pick(edit rng, ["\n", "\r\n"])
+  line_end = pick(edit rng, ["\n", "\r\n", "\r", "\r\r\n"])
   var text = pick(edit rng, ["", "\u{feff}"])
   for row in rows {
     if rng.below(4) == 0 { text.add(pick(edit rng, ["", " ", ",,"]) + line_end) }
