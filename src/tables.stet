@@ -81,7 +81,7 @@ fn Cell.band(self) -> Band {
 
 // Returns the rows that aren't blank, starting with the header.
 pub fn split_lines(kind: Kind, text: Str) -> List<Line> {
-  strict = csv.repair(text, ',', csv.Leniency { trim_around_quotes: true })
+  strict = csv.repair(text, ',', csv.Leniency { trim_around_quotes: true, allow_lone_cr: true })
   var reader = csv.reader(strict, ','), lines = List<Line>()
   {
     while reader.next() {

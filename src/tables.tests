@@ -17,10 +17,18 @@ test "a spreadsheet's export is read" {
 }
 
 test "lines may end in CR, as a Mac's spreadsheet writes them, or in CR CR LF" {
-  line_end = each("\r", "\r\r\n")
+  // CR CR LF is two line ends, with a blank row between them.
+  (line_end, bad_line) = each(("\r", 4), ("\r\r\n", 7))
   expect counts("age,female\n0-4,1\n5+,2\n".replace("\n", line_end)) == [1, 2]
   expect problem("age,female\n0-4,1\n\n5+,-2\n".replace("\n", line_end))
-    == `4: female is "-2", which isn't 0 or more`
+    == "{bad_line}: female is \"-2\", which isn't 0 or more"
+}
+
+test "a line that ends differently from the rest doesn't lose or join a row" {
+  expect problem("age,female,note\n0-4,1,a\r5+,2,b\n")
+    == "2: a row has a different number of cells than the header"
+  expect problem("age,female\n0+,1\r2\n")
+    == `2: female is "1 2", which isn't a number of people, such as 1200 or 35.5`
 }
 
 test "a blank row is ignored, wherever it is and however many cells it has" {
