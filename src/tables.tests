@@ -40,6 +40,11 @@ test "spaces around a quoted cell are ignored" {
   expect counts("\u{feff}\"age\", \"female\", note\n \"0+\" , \"1\" , \"a, b\"\n") == [1]
 }
 
+test "a quote in a column that isn't read is ignored" {
+  note = each(`the "baby bust" years`, `"est." only`, `5" of rain`)
+  expect counts("age,note,female\n0-4,{note},1\n5+,{note},2\n") == [1, 2]
+}
+
 test "only the columns that are read need headings of their own" {
   expect counts("note,age,Note,female,,\na,0+,b,1,,\n") == [1]
   expect problem("age,female,Female\n0+,1,2\n") == "1: two columns are called female"
