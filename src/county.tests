@@ -57,6 +57,27 @@ pub fn County.label(self, from: Int, to: Int) -> Text {
 
 fn pick(edit rng: random.Rng, choices: [Text]) -> Text { choices[rng.below(choices.size)] }
 
+const quoted_words = `"est." only`
+
+// Whatever a planner might type beside a row.
+fn note(edit rng: random.Rng) -> Text {
+  var text = ""
+  for _ in 0..rng.below(5) {
+    text.add(pick(edit rng, ["7", "é", " ", "\"", "\\", ",", "\n", quoted_words]))
+  }
+
+  text
+}
+
+// A cell needs quotes if it would otherwise look like several, or like a quoted one.
+fn spelled(edit rng: random.Rng, cell: Str) -> Text {
+  quoted = "\"" + cell.replace("\"", "\"\"") + "\""
+  looks_quoted = cell.trim().starts_with("\"") and not cell.trim().starts_with(quoted_words)
+  needs_quotes = cell.has(',') or cell.has('\n') or looks_quoted
+  text = if needs_quotes { quoted } else { pick(edit rng, [quoted, cell]) }
+  pick(edit rng, [text, " {text} "])
+}
+
 data Entry { age: Text, figures: List<Int> }
 
 // Shuffles the rows and the columns, and adds all that's meant to be ignored.
@@ -67,7 +88,8 @@ fn written(edit rng: random.Rng, headings: [Text], take entries: List<Entry>) ->
   rows.push(header.map(heading => pick(edit rng, [heading, heading.upper_ascii()])))
   rng.shuffle(edit entries)
   for entry in entries {
-    var cells: List<Text> = ["7", "", pick(edit rng, [entry.age, entry.age.replace(" to ", "-")])]
+    age = pick(edit rng, [entry.age, entry.age.replace(" to ", "-")])
+    var cells: List<Text> = [note(edit rng), note(edit rng), age]
     for figure in entry.figures {
       cells.push(pick(edit rng, ["{figure}e-3", People.units(figure * 1000).text()]))
     }
@@ -81,10 +103,7 @@ fn written(edit rng: random.Rng, headings: [Text], take entries: List<Entry>) ->
   var text = pick(edit rng, ["", "\u{feff}"])
   for row in rows {
     if rng.below(4) == 0 { text.add(pick(edit rng, ["", " ", ",,"]) + line_end) }
-    cells = order.map(at => {
-      pick(edit rng, [row[at], " {row[at]} ", "\"{row[at]}\"", " \"{row[at]}\" "])
-    })
-
+    cells = order.map(at => spelled(edit rng, row[at]))
     text.add(cells.join(",") + line_end)
   }
 
