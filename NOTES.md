@@ -20,7 +20,8 @@
 - Rows and columns may come in any order. Other columns, blank rows, spaces around a cell and the
   case of a heading are ignored. An empty cell is refused, and isn't taken as 0. A heading may only
   be repeated if its columns aren't read.
-- A file's lines may end in LF, CR LF or CR.
+- A file's lines may end in LF, CR LF or CR. A quote inside a cell is ordinary text, but one that
+  opens a cell has to be closed. A row with only a note in it isn't blank, so it's refused.
 - A number may have an exponent, but no thousands separator or percent sign. Counts are rounded to 6
   decimal places as they're read, and rates and fractions to 12, before their range is checked. The
   tolerance is rounded down to 6.

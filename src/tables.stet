@@ -81,7 +81,9 @@ fn Cell.band(self) -> Band {
 
 // Returns the rows that aren't blank, starting with the header.
 pub fn split_lines(kind: Kind, text: Str) -> List<Line> {
-  strict = csv.repair(text, ',', csv.Leniency { trim_around_quotes: true, allow_lone_cr: true })
+  // A stray quote stays in its cell, so it's still refused in an age or a figure.
+  leniency = csv.Leniency { quotes: :allow_stray, trim_around_quotes: true, allow_lone_cr: true }
+  strict = csv.repair(text, ',', leniency)
   var reader = csv.reader(strict, ','), lines = List<Line>()
   {
     while reader.next() {

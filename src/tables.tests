@@ -45,6 +45,14 @@ test "a quote in a column that isn't read is ignored" {
   expect counts("age,note,female\n0-4,{note},1\n5+,{note},2\n") == [1, 2]
 }
 
+test "a stray quote doesn't pass for part of a figure, or hide a row" {
+  figure = each(`1"2`, `"1"2`, `12"`)
+  expect problem("age,female\n0+,{figure}\n")
+    == "2: female is \"{figure}\", which isn't a number of people, such as 1200 or 35.5"
+  expect problem("age,female,note\n0+,1,\"a\n0+,2,\"b\n")
+    == "3: there's text after a cell's closing quote"
+}
+
 test "only the columns that are read need headings of their own" {
   expect counts("note,age,Note,female,,\na,0+,b,1,,\n") == [1]
   expect problem("age,female,Female\n0+,1,2\n") == "1: two columns are called female"
