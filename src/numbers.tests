@@ -5,6 +5,11 @@ test "numbers are read exactly, in the forms that programs export" {
   expect parse<Ratio>(".5") == 0.5
 }
 
+test "an exponent may have four digits, as Pascal programs write it" {
+  expect parse<People>("2.71000000000000E+0003") == 2710
+  expect parse<Ratio>("9.60000000000000E-0002") == 0.096
+}
+
 test "extra decimal places are rounded" {
   expect parse<Ratio>("0.66666666666666663") == 0.666666666667
   expect parse<People>("0.0000019") == 0.000002
