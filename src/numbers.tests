@@ -28,6 +28,21 @@ test "reading rounds as the arithmetic does" (billionths: Int, is_tie: Bool) {
   expect parse<People>(text) == People.from_ratio(exact, 1_000_000_000, :half_even)
 }
 
+type Zeros = Int where 0 <= it <= 25
+
+test "a number's value doesn't depend on its zeros, or on where its point is" (
+  millionths: Int,
+  zeros: [Zeros; 3],
+  point: u8,
+) {
+  sign = if millionths < 0 { "-" } else { "" }
+  digits = "0".repeat(zeros[0]) + "{millionths}".trim_prefix("-") + "0".repeat(zeros[1])
+  at = Int(point) % (digits.size + 1)
+  power = digits.size - at - zeros[1] - 6
+  exponent = "{if power < 0 { "-" } else { "+" }}{power.abs().zero_pad(zeros[2])}"
+  expect parse<People>("{sign}{digits[..at]}.{digits[at..]}E{exponent}") == People.units(millionths)
+}
+
 test "anything else isn't a number" {
   expect parse<People>(each("", "many", "1,200", "5%", "nan", "inf", "1e13", "1e999")) is none
 }
