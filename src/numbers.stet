@@ -14,13 +14,14 @@ pub const max_people: People = 1_000_000_000_000
 // Spreadsheets export more decimal places than we keep, so those are rounded and not refused. This
 // works on the digits, since a float holds fewer of them than a People does.
 pub fn parse<D: Decimal>(text: Str) -> D? {
-  if D.read(text) is some(exact) { return exact }
-
   written = try decimal.split(text)
   (digits, scale) = written.significant()
   kept = digits.size + scale + D.places
   if digits.is_empty() or kept < 0 { return D.units(0) }
-  if kept >= digits.size { return none }  // It has no extra places, so it's too large.
+
+  // With nothing to round, it's read from its plainest spelling, since `read` refuses some others.
+  sign = if written.is_negative { "-" } else { "" }
+  if kept >= digits.size { return D.read("{sign}{digits}e{scale}") }
 
   units = if kept == 0 { 0 } else { try digits[..kept].to_int() }
   dropped = digits[kept..]
