@@ -44,6 +44,14 @@ Options is cli.Cli {
 type Failure = run_stopped(Text) | bad_input(Text) | write_failed(Text)
 
 fn read_table(path: Path) -> Text {
+  // It returns the whole file, and fails only if that can't be read.
+  claim before io.read_text(file, max_bytes) { file == path and max_bytes == system.no_limit }
+  claim if succeeds {
+    any io.read_text(_, _) returned text { text == result }
+  }
+
+  claim if fails { io.read_text failed _ }
+
   io.read_text(path) catch e { fail Failure.bad_input("{e}") }
 }
 
