@@ -153,6 +153,13 @@ fn run(options: Options) {
     }
   }
 
+  // Whichever table is printed, all the periods are checked, at the user's tolerance and places.
+  claim before check_balances(checked, decimals, tolerance, _) {
+    People.from_float(options.tolerance, :floor) == tolerance
+      and decimals == (options.decimals else balance.decimals_for(tolerance))
+      and any projection.project(_, _, _) returned periods { checked == periods }
+  }
+
   // The totals that are laid out are the projection's, and are within the user's tolerance.
   claim before report.totals_table(shown, _, style) {
     People.from_float(options.tolerance, :floor) is some(tolerance)
