@@ -1,6 +1,19 @@
 # Notes
 
 ## Open questions
+- **Should a birth rate have an upper limit?** It has none. With the example's rates written per
+  1,000 women, the county grows to 2.2 billion people in thirty years, with no warning. Refusing
+  annual rates above 1 would catch that, but the spec gives no limit.
+- **Should girls who are born in a step count as mothers in it?** They don't, so the youngest band's
+  rate applies to half of the women who start in it. That only matters if bands are so wide that the
+  youngest has births: 1,000 women aged 0 to 19 at 0.01 a year have 100 babies in a step, not 200.
+- **Should a group that's short only by rounding count as 0?** It stops the run. Two people who each
+  survive at 0.5000005 are counted as 1, so if 1.000001 leave, the group "would number -0.000001".
+  The alternative is to forgive a few millionths, and add them to the period's imbalance.
+- **Should a table that isn't UTF-8 be read?** It's refused, even for one accent in a note, as in
+  Excel's plain CSV on Windows. The alternative is to guess its encoding.
+- **Should `--periods` have an upper limit?** It has none, and every period is held in memory until
+  the last is checked. With 101 bands, 1,000 periods take about 30 MB, and 10,000 about 300 MB.
 - **What is the tolerance measured on?** The spec doesn't say. It's a number of people, and it's
   applied to the totals as they're printed, since those are what a reader can add up.
 - **May the fertility table leave out the ages at which nobody gives birth?** It may not. A row that

@@ -34,6 +34,7 @@ The last line of options isn't required. Without `--split-at`, every band is sho
 | 1 | The run stopped: a group would go negative, a period is out of balance, or the population would pass a trillion. The message names the period, and no table is printed. |
 | 2 | An option or a table was rejected, and nothing was projected. |
 | 3 | The output couldn't be written. |
+| 141 | The program that was reading the output, such as `head`, stopped early. |
 
 ## The tables
 Each is a UTF-8 CSV file with a header, and a row for each age band.
@@ -54,7 +55,8 @@ The same figures are used in every step, in this order:
 1. Each band's survivors move up a band. The oldest band also keeps its own.
 2. A band's births are its rate, times the step's years, times the average of its women at the
    start and its women after 1. `--girl-share` of the babies are girls. Those who survive fill the
-   youngest band, and the others count as both births and deaths.
+   youngest band, and the others count as both births and deaths. A step's own babies aren't counted
+   as women, so the youngest band's rate applies to only half of those who start in it.
 3. **Migrants arrive and leave at the very end of the step.** So those who arrive don't age, die or
    give birth here until the next step, and those who leave are taken from the survivors.
 
@@ -81,17 +83,18 @@ Proved, for all inputs:
   groups. Deaths are never negative, or more than the people who were there or were born.
 - **Stops.** A projection stops only in the first period in which a group would be negative, or the
   births or the people would pass a trillion. The period, sex, band and number that it gives are the
-  true ones. Projecting tables that were accepted never overflows or panics.
+  true ones. All of that goes by the counts as they're rounded to millionths. Projecting tables that
+  were accepted never overflows or panics.
 - **The tolerance.** The totals that are checked are the period's own, rounded, and they pass
   exactly when they add up within the tolerance. They always pass at the decimal places that the
   program chooses. No table is printed until every period has passed.
 - **Groups.** The `--split-at` groups start at birth and at just the ages that were asked for, and
   cover every age once. Each has the people of just the bands within its ages. An age is refused
   only if no band starts at it.
-- **The command** reads each table from the file that its option names, projects just those tables
-  for the periods that were asked for, and hands the groups and the checked totals to the code that
-  prints them. It fails only for one of the reasons above, or if it can't use an option, read a file
-  or write its output.
+- **The command** reads the whole of the file that each table's option names, and projects just
+  those tables for the periods that were asked for. It checks every period at your tolerance and
+  decimal places, and hands the groups and the checked totals to the code that prints them. It fails
+  only for one of the reasons above, or if it can't use an option, read a file or write its output.
 
 The proofs stop at the text on either side, so these are only tested:
 - Reading the options, splitting a file into cells, and reading a cell as a band, a number or the
