@@ -4,21 +4,8 @@
 - **Should a birth rate have an upper limit?** It has none. With the example's rates written per
   1,000 women, the county grows to 2.2 billion people in thirty years, with no warning. Refusing
   annual rates above 1 would catch that, but the spec gives no limit.
-- **Should girls who are born in a step count as mothers in it?** They don't, so the youngest band's
-  rate applies to half of the women who start in it. That only matters if bands are so wide that the
-  youngest has births: 1,000 women aged 0 to 19 at 0.01 a year have 100 babies in a step, not 200.
-- **Should a group that's short only by rounding count as 0?** It stops the run. Two people who each
-  survive at 0.5000005 are counted as 1, so if 1.000001 leave, the group "would number -0.000001".
-  The alternative is to forgive a few millionths, and add them to the period's imbalance.
 - **Should a table that isn't UTF-8 be read?** It's refused, even for one accent in a note, as in
   Excel's plain CSV on Windows. The alternative is to guess its encoding.
-- **Should `--periods` have an upper limit?** It has none, and every period is held in memory until
-  the last is checked. With 101 bands, 1,000 periods take about 30 MB, and 10,000 about 300 MB.
-- **What is the tolerance measured on?** The spec doesn't say. It's a number of people, and it's
-  applied to the totals as they're printed, since those are what a reader can add up.
-- **May the fertility table leave out the ages at which nobody gives birth?** It may not. A row that
-  was lost would look the same as a rate of 0, so every table lists every band.
-- **Does the share of girls have to come from a file?** It's a single number, so it's an option.
 
 ## Rules that must always hold
 1. Every period adds up: its start, plus births, minus deaths, plus net migration, is its end,
@@ -33,6 +20,7 @@
 - Rows and columns may come in any order. Other columns, blank rows, spaces around a cell and the
   case of a heading are ignored. An empty cell is refused, and isn't taken as 0. A heading may only
   be repeated if its columns aren't read.
+- Every table lists every band, fertility too, since a lost row would look like a rate of 0.
 - A file's lines may end in LF, CR LF or CR. A quote inside a cell is ordinary text, but one that
   opens a cell has to be closed. A row with only a note in it isn't blank, so it's refused.
 - A number may have an exponent, but no thousands separator or percent sign. Counts are rounded to 6
@@ -40,13 +28,20 @@
   tolerance is rounded down to 6.
 - The population table, the migration table (ignoring signs), a period's births and a period's end
   may each come to a trillion people at most, which is what the exact arithmetic has room for.
-- A group may fall to exactly 0, as counted to 6 decimal places. If several would go below it in one
-  period, the youngest female one is named, or else the youngest male one.
+- A step's own babies aren't counted as mothers in it. So 1,000 women aged 0 to 19 at 0.01 a year
+  have 100 babies in a 20-year step, not 200.
+- A group is negative if its count at 6 decimal places is, even by a millionth that comes from
+  rounding. It may fall to exactly 0. If several would go below it in one period, the youngest
+  female one is named, or else the youngest male one.
 - Too many births are reported before a negative group in the same period, and too large an end
   after it.
+- The tolerance is a number of people, and applies to the totals as they're printed.
 - Balances are checked once all periods are projected, so a negative group is reported first.
 - Each printed figure is rounded by itself, with ties going to the even digit. So the figures by age
   may not add up to a total in the last place, and the tolerance doesn't cover them.
+- The share of girls is an option, and doesn't come from a table.
+- `--periods` has no upper limit, and every period is held in memory until the last is checked. With
+  101 bands, 1,000 periods take about 30 MB, and 10,000 about 300 MB.
 - A `--split-at` age has to be the first age of a band.
 - Without `--start-year`, years count from 0.
 - If an option other than `--split-at` is repeated, its last value is used.

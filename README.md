@@ -50,6 +50,9 @@ A band is written `5-9`, `5 to 9` (which a spreadsheet won't turn into a date), 
 includes both ends. All four tables must have the same bands. These start at 0, have no gaps or
 overlaps, and are each `--step` years wide, except for the oldest, which is open-ended.
 
+The last line of a file needn't have a line end. So a file that's cut off inside its last number
+can't be told from a good one, and is accepted with the digits that are left.
+
 ## What a step assumes
 The same figures are used in every step, in this order:
 1. Each band's survivors move up a band. The oldest band also keeps its own.

@@ -23,12 +23,30 @@ test "a step that was worked by hand" {
   ]
 }
 
+test "a step's own babies aren't mothers in it" {
+  var young = assumptions()
+  young.birth_rates = [0.01, 0, 0]
+  start = Population { female: [1000, 0, 0], male: [10, 0, 0] }
+  expect project(start, young, 1)[0].totals.births == 100
+}
+
 test "a negative group is named, with its period" {
   var leaving = assumptions()
   leaving.male.migration[1] = -60
   expect project(village(), leaving, 5) fails Stopped {
     period: 2,
     reason: :negative(:male, Shortfall { band: 1, would_be: -4.32 }),
+  }
+}
+
+// Each of the two survivors is counted as 0.5, so there's a millionth less than those who leave.
+test "a group is negative even if it's only short by rounding" {
+  var leaving = assumptions()
+  leaving.male.survival = [0, 0.5000005, 0.5000005]
+  leaving.male.migration = [0, 0, -1.000001]
+  expect project(Population { female: [0, 0, 0], male: [0, 1, 1] }, leaving, 1) fails Stopped {
+    period: 1,
+    reason: :negative(:male, Shortfall { band: 2, would_be: -0.000001 }),
   }
 }
 

@@ -31,6 +31,10 @@ test "a line that ends differently from the rest doesn't lose or join a row" {
     == `2: female is "1 2", which isn't a number of people, such as 1200 or 35.5`
 }
 
+test "a last line with no line end is read, even if it was cut off inside its number" {
+  expect counts("age,female\n0-4,2710\n5+,28") == [2710, 28]
+}
+
 test "a blank row is ignored, wherever it is and however many cells it has" {
   blank = each("", "  ", "\t", ",", " , ,,")
   expect counts("{blank}\nage,female\n0-4,1\n{blank}\n5+,2\n{blank}") == [1, 2]
