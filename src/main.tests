@@ -154,6 +154,16 @@ test "a bad table is named, and nothing is projected" with scenarios {
   })
 }
 
+const above_one = "which isn't from 0 to 1: rates are births per woman per year, not per 1,000"
+
+test "a birth rate per 1,000 women is refused" with scenarios {
+  with_village(() => {
+    write_file("f.csv", "age,annual_rate\n0-19,0\n20-39,96\n40+,0\n")
+    expect cohort("")
+      == failure(2, "fertility table f.csv, line 3: annual_rate is \"96\", {above_one}")
+  })
+}
+
 test "options are checked" with scenarios {
   (name, value) = each(
     ("--girl-share", "48.8"),
