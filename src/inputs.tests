@@ -40,6 +40,28 @@ test "good tables are read the same however they're written" (place: County, see
   expect loaded.assumptions == place.assumptions()
 }
 
+type Power = Int where -12 <= it <= 30
+
+test "a rate is refused just when it's above 1, in any band" (band: u8, digits: u16, power: Power) {
+  at = Int(band) % 3
+  written = "{digits}e{power}"
+  old_row = ["0-19,0", "20-39,0.05", "40+,0"][at]
+  is_above_one = if power < 0 {
+    digits > 10.pow(-power)
+  } else {
+    digits > 1 or (digits == 1 and power > 0)
+  }
+
+  expected = if is_above_one {
+    "fertility: annual_rate is \"{written}\", which isn't from 0 to 1: "
+      + "rates are births per woman per year, not per 1,000"
+  } else {
+    "none"
+  }
+
+  expect problem(:fertility, old_row, "{old_row.cut(',').0},{written}") == expected
+}
+
 test "every table's bands are checked" {
   kind = each(Kind.all)
   expect problem(kind, "20-39", "19-39") == "{kind.name}: the bands 0 to 19 and 19 to 39 overlap"

@@ -153,6 +153,11 @@ fn run(options: Options) {
     }
   }
 
+  // Nothing is projected from a birth rate above one baby per woman per year.
+  claim before projection.project(_, assumptions, _) {
+    every rate in assumptions.birth_rates { rate <= 1 }
+  }
+
   // Whichever table is printed, all the periods are checked, at the user's tolerance and places.
   claim before check_balances(checked, decimals, tolerance, _) {
     People.from_float(options.tolerance, :floor) == tolerance

@@ -258,6 +258,13 @@ pub fn project(start: Population, assumptions: Assumptions, count: Int) -> List<
     }
   }
 
+  // A period never has more babies than one a year for each woman who started it.
+  claim if succeeds {
+    every done, period in result {
+      period.totals.births.units <= after(start, result, done).female.sum().units * assumptions.step
+    }
+  }
+
   // Nobody appears or vanishes between two periods.
   claim if succeeds {
     every at in 0..count {
