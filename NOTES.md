@@ -1,9 +1,6 @@
 # Notes
 
 ## Open questions
-- **Should a birth rate have an upper limit?** It has none. With the example's rates written per
-  1,000 women, the county grows to 2.2 billion people in thirty years, with no warning. Refusing
-  annual rates above 1 would catch that, but the spec gives no limit.
 - **Should a table that isn't UTF-8 be read?** It's refused, even for one accent in a note, as in
   Excel's plain CSV on Windows. The alternative is to guess its encoding.
 
@@ -15,6 +12,7 @@
 4. Nothing is projected from tables whose bands overlap, leave a gap, or disagree with each other or
    with the step.
 5. Good tables aren't refused, and a run isn't stopped for a group that wouldn't be negative.
+6. Nothing is projected from a birth rate above one baby per woman per year.
 
 ## Other rules
 - Rows and columns may come in any order. Other columns, blank rows, spaces around a cell and the

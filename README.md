@@ -42,13 +42,17 @@ Each is a UTF-8 CSV file with a header, and a row for each age band.
 | Table | Columns | What the figures are |
 |-|-|-|
 | population | `age,female,male` | People today. |
-| fertility | `age,annual_rate` | Births **per woman per year**, so 96 per 1,000 is 0.096. Write 0 for ages with no births. |
+| fertility | `age,annual_rate` | Births **per woman per year**, from 0 to 1, so 96 per 1,000 is 0.096. Write 0 for ages with no births. |
 | survival | `age,female,male` | The fraction, from 0 to 1, of those who start a step in the band who are alive at its end. One more row, with the age `newborn`, has the fraction of a step's babies who are alive at its end. |
 | migration | `age,female,male` | Arrivals minus departures **over a whole step**, by age at the end of the step. |
 
 A band is written `5-9`, `5 to 9` (which a spreadsheet won't turn into a date), `7` or `85+`, and
 includes both ends. All four tables must have the same bands. These start at 0, have no gaps or
 overlaps, and are each `--step` years wide, except for the oldest, which is open-ended.
+
+A birth rate above 1 is refused in any band, since it's likely to be per 1,000 women. The limit is
+on a year, not a step, and nothing is rescaled. A wrong rate within the limit can't be noticed: 0.2
+per 1,000, written as 0.2, is projected as 200 per 1,000.
 
 The last line of a file needn't have a line end. So a file that's cut off inside its last number
 can't be told from a good one, and is accepted with the digits that are left.
@@ -80,6 +84,8 @@ Proved, for all inputs:
   and figures that are in range and come to a trillion people at most. In that layout every age
   belongs to one band. Each figure is taken from its own table, band and sex, whatever the order of
   the rows and columns.
+- **Birth rates.** Nothing is projected from a rate above 1, and no period has more births than one
+  a year for each woman who started it.
 - **Periods.** Every band of both sexes, and the births, deaths and migration, are those that "What
   a step assumes" gives, from the population that the period before ended with. Each product is
   rounded to a millionth of a person. Every period balances exactly, and ends with the sum of its

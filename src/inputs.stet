@@ -63,7 +63,7 @@ fn newborn_row(survival: [Row]) -> Row {
 
 spec fn is_number(row: Row, column: Int) -> Bool { people_in(row, column) is not none }
 spec fn is_headcount(row: Row, column: Int) -> Bool { people_in(row, column) is some(n) and n >= 0 }
-spec fn is_rate(row: Row, column: Int) -> Bool { ratio_in(row, column) is some(n) and n >= 0 }
+spec fn is_rate(row: Row, column: Int) -> Bool { ratio_in(row, column) is some(n) and 0 <= n <= 1 }
 
 spec fn is_fraction(row: Row, column: Int) -> Bool {
   ratio_in(row, column) is some(n) and 0 <= n <= 1

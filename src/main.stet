@@ -18,7 +18,7 @@ type ToleranceOption = F64 where 0.0 <= it <= 1e12, "has to be from 0 to a trill
 // Projects a population by age and sex. Migrants arrive and leave at the end of each step.
 data Options {
   population: cli.File,        // CSV of age,female,male: today's population
-  fertility: cli.File,         // CSV of age,annual_rate: births per woman per year
+  fertility: cli.File,         // CSV of age,annual_rate: births per woman per year, from 0 to 1
   survival: cli.File,          // CSV of age,female,male: who survives a step, with a newborn row
   migration: cli.File,         // CSV of age,female,male: arrivals minus departures in a step
   girl_share: ShareOption,     // the share of babies who are girls, such as 0.488
@@ -151,11 +151,6 @@ fn run(options: Options) {
     count == options.periods and any inputs.load(_, _, _) returned given {
       start == given.start and assumptions == given.assumptions
     }
-  }
-
-  // Nothing is projected from a birth rate above one baby per woman per year.
-  claim before projection.project(_, assumptions, _) {
-    every rate in assumptions.birth_rates { rate <= 1 }
   }
 
   // Whichever table is printed, all the periods are checked, at the user's tolerance and places.

@@ -112,10 +112,10 @@ test "a period that's outside the tolerance stops the run" with scenarios {
 
 test "runaway growth stops the run" with scenarios {
   with_village(() => {
-    write_file("f.csv", "age,annual_rate\n0-19,0\n20-39,50000\n40+,0\n")
-    expect cohort("") == failure(
+    write_file("f.csv", "age,annual_rate\n0-19,0\n20-39,1\n40+,0\n")
+    expect cohort("--periods 100") == failure(
       1,
-      "stopped in period 2 (years 2050 to 2070): "
+      "stopped in period 16 (years 2330 to 2350): "
         + "there would be more than a trillion people, which is too many to count",
     )
   })
@@ -161,6 +161,57 @@ test "a birth rate per 1,000 women is refused" with scenarios {
     write_file("f.csv", "age,annual_rate\n0-19,0\n20-39,96\n40+,0\n")
     expect cohort("")
       == failure(2, "fertility table f.csv, line 3: annual_rate is \"96\", {above_one}")
+  })
+}
+
+// A second small place, with these birth rates for its three bands.
+fn with_hamlet(rates: [Str; 3], scene: fn()) {
+  sources = Sources {
+    population: "age,female,male\n0 to 19,100,100\n20 to 39,80,80\n40+,60,40\n",
+    fertility: "age,annual_rate\n0 to 19,{rates[0]}\n20 to 39,{rates[1]}\n40+,{rates[2]}\n",
+    survival: "age,female,male\nnewborn,1,1\n0 to 19,1,1\n20 to 39,0.9,0.8\n40+,0.5,0.5\n",
+    migration: "age,female,male\n0 to 19,0,0\n20 to 39,10,-10\n40+,0,0\n",
+  }
+
+  with_tables(sources, scene)
+}
+
+fn hamlet(section: Str) -> CommandResult {
+  cohort("--girl-share 0.5 --periods 1 --tolerance 2 --start-year 2025 --csv {section}")
+}
+
+const totals_header = "period,from,to,start,births,deaths,migration,end,imbalance\n"
+
+test "a rate above 1 is shown as it was written" with scenarios {
+  rate = each("96", "0.96e2")
+  with_hamlet(["0", rate, "0"], () => {
+    expect hamlet("totals")
+      == failure(2, "fertility table f.csv, line 3: annual_rate is \"{rate}\", {above_one}")
+  })
+}
+
+test "a rate above 1 is refused even in a band with no women" with scenarios {
+  with_hamlet(["0", "0.05", "1.000000000001"], () => {
+    write_file("p.csv", "age,female,male\n0 to 19,100,100\n20 to 39,0,80\n40+,0,40\n")
+    expect hamlet("totals")
+      == failure(2, "fertility table f.csv, line 4: annual_rate is \"1.000000000001\", {above_one}")
+  })
+}
+
+test "a rate of 1 a year is projected, however long the step is" with scenarios {
+  with_hamlet(["0", each("1", "1.0000000000004"), "0"], () => {
+    expect hamlet("totals")
+      == CommandResult { stdout: totals_header + "1,2025,2045,460,1800,74,0,2186,0\n" }
+    expect hamlet("ages").stdout == """
+      year,age,female,male,total
+      2025,0 to 19,100,100,200
+      2025,20 to 39,80,80,160
+      2025,40+,60,40,100
+      2045,0 to 19,900,900,1800
+      2045,20 to 39,110,90,200
+      2045,40+,102,84,186
+
+      """
   })
 }
 

@@ -5,7 +5,7 @@ import decimal
 pub type People = Decimal(6)
 pub type Headcount = People where it >= 0
 pub type Ratio = Decimal(12)
-pub type Rate = Ratio where it >= 0
+pub type Rate = Ratio where 0 <= it <= 1  // births per woman per year
 pub type Fraction = Ratio where 0 <= it <= 1
 
 // A People holds about nine trillion. Keeping each total to one trillion leaves room to add them.
@@ -28,6 +28,11 @@ pub fn parse<D: Decimal>(text: Str) -> D? {
   rounds_up = dropped > "5" or (dropped == "5" and units % 2 == 1)
   size = try units.checked_add(if rounds_up { 1 } else { 0 })
   D.units(if written.is_negative { -size } else { size })
+}
+
+// Whether `parse` refuses this only because it's above the most that a D holds.
+pub fn is_too_large<D: Decimal>(text: Str) -> Bool {
+  decimal.split(text) is some(written) and not written.is_negative and parse<D>(text) is none
 }
 
 // `amount / divisor`, to the nearest whole number. A tie goes to the even one.

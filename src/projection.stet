@@ -13,7 +13,7 @@ pub fn Population.total(self) -> People { @female.sum() + @male.sum() }
 
 pub data Assumptions {
   step: Years,
-  birth_rates: List<Rate>,  // per woman per year
+  birth_rates: List<Rate>,
   girl_share: Fraction,
   female: Schedule,
   male: Schedule,
@@ -58,29 +58,22 @@ fn count_births(women: [Headcount], assumptions: Assumptions) -> Headcount {
   claim never panics
   claim succeeds == (births_due(women, assumptions) <= max_people.units)
   claim if succeeds { result.units == births_due(women, assumptions) } else { fails :too_large }
+  claim if succeeds { result.units <= women.sum().units * assumptions.step }
 
   later = cohorts.age(cohorts.survivors_of(women, assumptions.female.survival))
   prove every band in 0..women.size {
     later[band].units == cohorts.aged_into(women, assumptions.female.survival, band)
   }
 
-  spec whole = twice_yearly_below(women, assumptions, women.size)
-  prove whole >= 0
-  prove 2 * births_due(women, assumptions) >= whole - 1
-
   var twice_yearly: Headcount = 0
   for band, rate in assumptions.birth_rates {
     invariant twice_yearly.units == twice_yearly_below(women, assumptions, band)
+    invariant twice_yearly <= women[..band].sum() + later[..band].sum()
 
-    mothers: People = women[band] + later[band]
-    prove twice_yearly_in(women, assumptions, band)
-      == nearest(mothers.units * rate.units, 1_000_000_000_000)
-    prove twice_yearly.units + twice_yearly_in(women, assumptions, band)
-      == twice_yearly_below(women, assumptions, band + 1)
-    prove twice_yearly_below(women, assumptions, band + 1) <= whole
-    in_band = mothers.mul(rate, :half_even) else fail StepError.too_large
+    prove women[band] <= max_people and later[band] <= max_people
+    in_band = share_of(women[band] + later[band], rate)
     prove in_band.units == twice_yearly_in(women, assumptions, band)
-    twice_yearly = twice_yearly.checked_add(in_band) else fail StepError.too_large
+    twice_yearly += in_band
   }
 
   births = twice_yearly.mul_div(assumptions.step, 2, :half_even) else fail StepError.too_large
@@ -168,6 +161,10 @@ fn advance(start: Population, assumptions: Assumptions) -> Period {
   proved require is_countable(start, assumptions)
   claim never panics
   claim if succeeds { follows(start, assumptions, result) }
+  claim if succeeds {
+    result.totals.births.units <= start.female.sum().units * assumptions.step
+  }
+
   claim if fails reason { is_true_reason(start, assumptions, reason) }
   claim if succeeds {
     balances_exactly(result.totals)

@@ -67,21 +67,24 @@ test "of several negative groups, the youngest female one is named" {
 
 test "growth beyond what can be counted stops the run" {
   var booming = assumptions()
-  booming.birth_rates = List.filled(3, each(1, 9_000_000))
+  booming.birth_rates = List.filled(3, 1)
   expect project(village(), booming, 100) fails Stopped { reason: :too_large, .. }
 }
 
-test "births that only overflow once the bands are added up stop the run" {
+// The two bands have 600 and 480 billion babies. None survives, so the end isn't too large.
+test "births that only pass a trillion once the bands are added up stop the run" {
   var booming = assumptions()
-  booming.birth_rates = [0, 5_000_000, 5_000_000]
-  start = Population { female: [0, 1_000_000, 200_000], male: [0, 0, 0] }
+  booming.birth_rates = [0, 1, 1]
+  booming.female.newborn_survival = 0
+  booming.male.newborn_survival = 0
+  start = Population { female: [0, 60_000_000_000, 0], male: [0, 0, 0] }
   expect project(start, booming, 1) fails Stopped { period: 1, reason: :too_large }
 }
 
 test "the largest figures don't overflow" {
   var extreme = assumptions()
   extreme.step = each(1, 2, Int.max_value())
-  extreme.birth_rates = List.filled(3, each(0, 1, 9_000_000))
+  extreme.birth_rates = List.filled(3, each(0, 1))
   extreme.female.survival = [1, 1, 1]
   extreme.female.migration = [0, 0, max_people]
   extreme.male.migration = [0, 0, 0]

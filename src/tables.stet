@@ -56,10 +56,14 @@ fn Cell.ratio(self) -> Ratio {
 }
 
 pub fn Cell.rate(self) -> Rate {
-  claim if numbers.parse<Ratio>(@text) is some(written) and written >= 0 {
+  claim if numbers.parse<Ratio>(@text) is some(written) and 0 <= written <= 1 {
     succeeds and result == written
   } else {
     fails
+  }
+
+  if numbers.is_too_large<Ratio>(@text) or @ratio() > 1 {
+    fail @is_not("from 0 to 1: rates are births per woman per year, not per 1,000")
   }
 
   Rate.of(@ratio()) else fail @is_not("0 or more")

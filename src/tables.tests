@@ -89,6 +89,22 @@ fn cell(text: Str) -> Cell { Cell { kind: :survival, line: 2, column: "male", te
 test "fractions and rates have ranges" {
   expect cell("0").fraction() == 0 and cell("1").fraction() == 1
   expect cell(each("1.000000000001", "-0.1", "95%")).fraction() fails TableError { .. }
-  expect cell("1.5").rate() == 1.5
-  expect cell("-0.1").rate() fails TableError { .. }
+  expect cell("0").rate() == 0 and cell("1").rate() == 1
+  expect cell(each("1.5", "-0.1")).rate() fails TableError { .. }
+}
+
+test "a rate is rounded to 12 places before its range is checked" {
+  expect cell(each("1.0000000000004", "1.0000000000005")).rate() == 1
+  expect cell("-0.0000000000004").rate() == 0
+  expect cell(each("1.00000000000051", "1.000000000001")).rate() fails TableError { .. }
+}
+
+test "only a rate that's too high is blamed on its units" {
+  (text, wanted) = each(
+    ("-0.1", "0 or more"),
+    ("-1e30", "a decimal number, such as 0.95"),
+    ("9.6%", "a decimal number, such as 0.95"),
+    ("1e30", "from 0 to 1: rates are births per woman per year, not per 1,000"),
+  )
+  expect cell(text).rate() fails TableError { message, .. } and message.ends_with("isn't {wanted}")
 }
