@@ -215,6 +215,17 @@ test "a rate of 1 a year is projected, however long the step is" with scenarios 
   })
 }
 
+test "an accent in a column that isn't read is ignored, in UTF-8 or Windows-1252" with scenarios {
+  county_name: List<u8> = each(copy "Doña Ana".bytes, concat(["Do", [0xf1], "a Ana"]))
+  with_hamlet(["0.01", "0.1", "0"], () => {
+    rows = ["0 to 19,100,100,", "20 to 39,80,80,", "40+,60,40,"]
+    body = rows.flat_map(row => concat([row, county_name, "\r\n"]))
+    write_file("p.csv", concat(["age,female,male,county\r\n", body]))
+    expect hamlet("totals")
+      == CommandResult { stdout: totals_header + "1,2025,2045,460,190,74,0,576,0\n" }
+  })
+}
+
 test "options are checked" with scenarios {
   (name, value) = each(
     ("--girl-share", "48.8"),
