@@ -3,6 +3,8 @@ import decimal
 import server/scenarios { CommandResult, run_command, start_command, write_file }
 import ./county { County }
 import ./projection { Population }
+import ./saving { Format, saved }
+import ./tables { Kind }
 import ./village
 
 fn with_village(scene: fn()) { with_tables(village.sources(), scene) }
@@ -328,5 +330,62 @@ test "prints what a plain model does" (place: County, seed: u64, splits: u16, pl
 test "the ages alone aren't printed if a period is out of balance" with scenarios {
   with_village(() => {
     expect cohort("--decimals 0 --csv ages") == cohort("--decimals 0")
+  })
+}
+
+fn files_of(sources: Sources) -> List<(Text, Text)> {
+  [
+    ("p.csv", sources.population),
+    ("f.csv", sources.fertility),
+    ("s.csv", sources.survival),
+    ("m.csv", sources.migration),
+  ]
+}
+
+// A character that's typed by mistake, anywhere in one of the four tables.
+data Typo { file: u8, at: u16, byte: u8 }
+
+test "the same text gives the same answer or message in any encoding" (
+  place: County,
+  seed: u64,
+  formats: [Format; 4],
+  typo: Typo?,
+) with scenarios {
+  var files = files_of(place.sources(seed))
+  for edit file in files { file.1 = file.1.trim_prefix("\u{feff}") }
+  if typo is some(slip) {
+    edit text = files[slip.file % 4].1
+    var chars = text.char_list()
+    chars.insert(Int(slip.at) % chars.size, saving.windows_char(slip.byte))
+    text = Text.from_chars(chars)
+  }
+
+  with_village(() => {
+    for (name, text) in files { write_file(name, text) }
+    in_utf8 = cohort("--step {place.step}")
+    for at, (name, text) in files { write_file(name, saved(text, formats[at])) }
+    expect cohort("--step {place.step}") == in_utf8
+  })
+}
+
+test "no character is dropped from an age or a figure, in any table or encoding" with scenarios {
+  kind = each(Kind.all)
+  format = each(Format.all)
+  (name, text) = files_of(village.sources())[Int(kind)]
+  line = if kind is :survival { 5 } else { 4 }
+  column = if kind is :fertility { "annual_rate" } else { "female" }
+  figure = text.lines()[line - 1].split(',').get(1) else panic("the row has a figure")
+  with_village(() => {
+    for stray in ["é", "\u{a0}"] {
+      for (row, blamed) in [
+        ("4{stray}0+,{figure}", "age is \"4{stray}0+\""),
+        ("40+,0{stray}{figure}", "{column} is \"0{stray}{figure}\""),
+      ] {
+        write_file(name, saved(text.replace("40+,{figure}", row), format))
+        refused = cohort("")
+        expect refused.exit_code == 2 and refused.stdout == ""
+        expect refused.stderr.starts_with("cohort: {kind.name} table {name}, line {line}: {blamed}")
+      }
+    }
   })
 }
