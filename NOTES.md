@@ -1,8 +1,7 @@
 # Notes
 
 ## Open questions
-- **Should a table that isn't UTF-8 be read?** It's refused, even for one accent in a note, as in
-  Excel's plain CSV on Windows. The alternative is to guess its encoding.
+None.
 
 ## Rules that must always hold
 1. Every period adds up: its start, plus births, minus deaths, plus net migration, is its end,
@@ -13,12 +12,19 @@
    with the step.
 5. Good tables aren't refused, and a run isn't stopped for a group that wouldn't be negative.
 6. Nothing is projected from a birth rate above one baby per woman per year.
+7. A table gives the same answer in whichever of the three encodings I saved it.
 
 ## Other rules
 - Rows and columns may come in any order. Other columns, blank rows, spaces around a cell and the
   case of a heading are ignored. An empty cell is refused, and isn't taken as 0. A heading may only
   be repeated if its columns aren't read.
 - Every table lists every band, fertility too, since a lost row would look like a rate of 0.
+- A file is damaged if it's marked as UTF-16 and has an odd number of bytes or half of a surrogate
+  pair, or if it's read as Windows-1252 and has a byte that stands for no character: 0x81, 0x8D,
+  0x8F, 0x90 or 0x9D.
+- A file that isn't all valid UTF-8 is read as Windows-1252 even if it starts with UTF-8's
+  byte-order mark, which then becomes part of its first heading.
+- No character is dropped from inside an age or a figure, so one with a no-break space is refused.
 - A file's lines may end in LF, CR LF or CR. A quote inside a cell is ordinary text, but one that
   opens a cell has to be closed. A row with only a note in it isn't blank, so it's refused.
 - A number may have an exponent, but no thousands separator or percent sign. Counts are rounded to 6

@@ -37,7 +37,10 @@ The last line of options isn't required. Without `--split-at`, every band is sho
 | 141 | The program that was reading the output, such as `head`, stopped early. |
 
 ## The tables
-Each is a UTF-8 CSV file with a header, and a row for each age band.
+Each is a CSV file with a header, and a row for each age band. It may be saved as UTF-8, UTF-16 or
+Windows-1252, which is Excel's plain CSV. A file is read as UTF-16 if it starts with that encoding's
+byte-order mark, in either order, or else as UTF-8 if it's valid, or else as Windows-1252. One that
+can't be read that way is refused as damaged.
 
 | Table | Columns | What the figures are |
 |-|-|-|
@@ -100,6 +103,8 @@ Proved, for all inputs:
 - **Groups.** The `--split-at` groups start at birth and at just the ages that were asked for, and
   cover every age once. Each has the people of just the bands within its ages. An age is refused
   only if no band starts at it.
+- **Encodings.** A file's encoding is chosen as above, and all of the file becomes text, with no
+  character dropped or added. It's refused as damaged only if it isn't valid in that encoding.
 - **The command** reads the whole of the file that each table's option names, and projects just
   those tables for the periods that were asked for. It checks every period at your tolerance and
   decimal places, and hands the groups and the checked totals to the code that prints them. It fails
@@ -109,6 +114,8 @@ The proofs stop at the text on either side, so these are only tested:
 - Reading the options, splitting a file into cells, and reading a cell as a band, a number or the
   word `newborn`. The proofs take those answers as given. Generated tables are written in the
   allowed ways and read back, and damaged ones are tried too.
+- Which sign or letter each of Windows-1252's bytes from 0x80 to 0x9F stands for. Every byte is
+  tried, and generated tables have to give the same output or message in each encoding.
 - Printing: the labels, years, digits, columns and the sum of the two sexes, and turning each
   failure, with its period and group, into a message and an exit code. The whole output is compared
   with a plain model on generated counties.

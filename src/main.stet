@@ -4,6 +4,7 @@ import io
 import system
 import ./balance { Balanced, Decimals, Tolerance }
 import ./bands { Age, Band, Years }
+import ./encodings
 import ./groups { Grouping }
 import ./inputs { Inputs, Sources }
 import ./numbers { Fraction, People, Ratio }
@@ -44,15 +45,20 @@ Options is cli.Cli {
 type Failure = run_stopped(Text) | bad_input(Text) | write_failed(Text)
 
 fn read_table(path: Path) -> Text {
-  // It returns the whole file, and fails only if that can't be read.
-  claim before io.read_text(file, max_bytes) { file == path and max_bytes == system.no_limit }
+  // It returns the text of the whole file, and fails only if that can't be read or is damaged.
+  claim before io.read(file, max_bytes) { file == path and max_bytes == system.no_limit }
   claim if succeeds {
-    any io.read_text(_, _) returned text { text == result }
+    any io.read(_, _) returned bytes { encodings.is_text_of(bytes, result) }
   }
 
-  claim if fails { io.read_text failed _ }
+  claim if fails {
+    io.read failed _ or any io.read(_, _) returned bytes { encodings.is_damaged(bytes) }
+  }
 
-  io.read_text(path) catch e { fail Failure.bad_input("{e}") }
+  contents = io.read(path) catch e { fail Failure.bad_input("{e}") }
+  encodings.decode(contents) catch damage {
+    fail Failure.bad_input("\"{path.display()}\" is damaged: {damage.message}")
+  }
 }
 
 spec fn was_read(file: cli.File, text: Str) -> Bool {

@@ -389,3 +389,15 @@ test "no character is dropped from an age or a figure, in any table or encoding"
     }
   })
 }
+
+test "a damaged file is named, whichever table it is" with scenarios {
+  (name, text) = files_of(village.sources())[each(0..4)]
+  with_village(() => {
+    write_file(name, saved(text, :utf16_little) + ['0'])
+    expect cohort("")
+      == failure(2, "\"{name}\" is damaged: it starts as UTF-16, but isn't valid UTF-16 text")
+    write_file(name, saved(text, :windows_1252) + [0x81])
+    expect cohort("")
+      == failure(2, "\"{name}\" is damaged: it isn't UTF-8, UTF-16 or Windows-1252 text")
+  })
+}

@@ -29,6 +29,18 @@ county() {
 expect_exit 0 county
 expect_text out '2050  2055'
 
+# Excel's plain CSV is Windows-1252, in which the n with a tilde is the byte 0361.
+cp out plain
+LC_ALL=C awk '{ printf "%s,%s\r\n", $0, NR == 1 ? "county" : "Do\361a Ana" }' \
+  "$example/population.csv" > excel.csv
+expect_exit 0 county --population excel.csv
+expect_text out '94,418'
+cmp out plain
+
+sed 's/,0.096$/,96/' "$example/fertility.csv" > thousands.csv
+expect_exit 2 county --fertility thousands.csv
+expect_text err 'fertility table thousands.csv, line 7: annual_rate is "96"'
+
 sed 's/-210/-9000/' "$example/migration.csv" > exodus.csv
 expect_exit 1 county --migration exodus.csv
 expect_text err 'period 1 (years 2025 to 2030): females aged 20 to 24'
