@@ -70,8 +70,9 @@ fn count_births(women: [Headcount], assumptions: Assumptions) -> Headcount {
     invariant twice_yearly.units == twice_yearly_below(women, assumptions, band)
     invariant twice_yearly <= women[..band].sum() + later[..band].sum()
 
-    prove women[band] <= max_people and later[band] <= max_people
-    in_band = share_of(women[band] + later[band], rate)
+    prove women[band].units + later[band].units <= 2 * max_people.units
+    mothers: Headcount = women[band] + later[band]
+    in_band = share_of(mothers, rate)
     prove in_band.units == twice_yearly_in(women, assumptions, band)
     twice_yearly += in_band
   }
