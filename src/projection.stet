@@ -70,10 +70,14 @@ fn count_births(women: [Headcount], assumptions: Assumptions) -> Headcount {
     invariant twice_yearly.units == twice_yearly_below(women, assumptions, band)
     invariant twice_yearly <= women[..band].sum() + later[..band].sum()
 
-    prove women[band].units + later[band].units <= 2 * max_people.units
+    prove women[band] <= women.sum()
+    prove later[band] <= later.sum()
     mothers: Headcount = women[band] + later[band]
     in_band = share_of(mothers, rate)
     prove in_band.units == twice_yearly_in(women, assumptions, band)
+    prove women[..band + 1].sum() <= women.sum()
+    prove later[..band + 1].sum() <= later.sum()
+    prove twice_yearly.units + in_band.units <= 2 * max_people.units
     twice_yearly += in_band
   }
 
