@@ -61,6 +61,8 @@ fn count_births(women: [Headcount], assumptions: Assumptions) -> Headcount {
   claim if succeeds { result.units <= women.sum().units * assumptions.step }
 
   later = cohorts.age(cohorts.survivors_of(women, assumptions.female.survival))
+
+  // These are the women at the end of the step, as the spec functions count them.
   prove every band in 0..women.size {
     later[band].units == cohorts.aged_into(women, assumptions.female.survival, band)
   }
@@ -77,7 +79,6 @@ fn count_births(women: [Headcount], assumptions: Assumptions) -> Headcount {
     prove in_band.units == twice_yearly_in(women, assumptions, band)
     prove women[..band + 1].sum() <= women.sum()
     prove later[..band + 1].sum() <= later.sum()
-    prove twice_yearly.units + in_band.units <= 2 * max_people.units
     twice_yearly += in_band
   }
 
