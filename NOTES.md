@@ -13,12 +13,27 @@ None.
 5. Good tables aren't refused, and a run isn't stopped for a group that wouldn't be negative.
 6. Nothing is projected from a birth rate above one baby per woman per year.
 7. A table gives the same answer in whichever of the three encodings I saved it.
+8. Each period is projected from just the figures that my tables give for its first year: the latest
+   set at or before it, or with `--interpolate` the straight line from that set to the next. Those
+   are the figures that `--csv assumptions` shows.
+9. An interpolated figure is never outside the two that it came from.
+10. Nothing is projected unless every set is a whole, good table, even one that no period uses, and
+    each table has a set by the start year. No change falls inside a step, unless I interpolate.
+11. All of these rules hold in every period, however the figures change.
 
 ## Other rules
 - Rows and columns may come in any order. Other columns, blank rows, spaces around a cell and the
   case of a heading are ignored. An empty cell is refused, and isn't taken as 0. A heading may only
   be repeated if its columns aren't read.
-- Every table lists every band, fertility too, since a lost row would look like a rate of 0.
+- Every set lists every band, fertility too, since a lost row would look like a rate of 0.
+- A `from_year` is read as a number, so 02025 and 2025 are one set. It has the range of
+  `--start-year`, about nine quintillion either way, and one beyond that is a bad cell.
+- Without `--interpolate`, every year has to fit the steps, even one before the start year, after
+  the last period or in a table's only set. With it, none has to, even in a table's only set.
+- A bad cell, which includes a figure that's out of range, is named by its line and not by its set.
+  A set's second newborn row is named by both. Of several sets with the same fault, the earliest is
+  reported.
+- A table with a `from_year` heading and no rows is refused for having no bands.
 - A file is damaged if it's marked as UTF-16 and has an odd number of bytes or half of a surrogate
   pair, or if it's read as Windows-1252 and has a byte that stands for no character: 0x81, 0x8D,
   0x8F, 0x90 or 0x9D.
@@ -48,4 +63,4 @@ None.
   101 bands, 1,000 periods take about 30 MB, and 10,000 about 300 MB.
 - A `--split-at` age has to be the first age of a band.
 - Without `--start-year`, years count from 0.
-- If an option other than `--split-at` is repeated, its last value is used.
+- If an option other than `--split-at` or `--interpolate` is repeated, its last value is used.
