@@ -3,7 +3,8 @@ import random
 import ./cohorts { Schedule }
 import ./inputs { Sources }
 import ./numbers { Fraction, Headcount, People, Rate }
-import ./projection { Assumptions, Population }
+import ./outlooks { Assumptions }
+import ./projection { Population }
 
 pub type PerThousand = Int where 0 <= it <= 1000
 pub type Thousandths = Int where 0 <= it <= 9_999_999

@@ -1,15 +1,17 @@
 // Checks the four tables against each other, and gathers them into what a projection needs.
 import ./bands { Band, Years }
-import ./cohorts { Schedule }
+import ./cohorts
 import ./numbers { Fraction, Headcount, People, Rate, max_people }
-import ./projection { Assumptions, Population }
+import ./outlooks { Migration, Outlook, Survival }
+import ./projection { Population }
 import ./tables { Kind, Row, Table, TableError, has_bands, people_in, ratio_in, row_for }
+import ./timelines { Calendar, Timeline }
 
 // The text of each table.
 pub data Sources { population: Text, fertility: Text, survival: Text, migration: Text }
 
-pub data Inputs { bands: List<Band>, start: Population, assumptions: Assumptions }
-  where start.female.size == bands.size, assumptions.birth_rates.size == bands.size
+pub data Inputs { bands: List<Band>, start: Population, outlook: Outlook }
+  where start.female.size == bands.size, outlook.band_count == bands.size
 
 const sexes: [Str] = ["female", "male"]
 
@@ -133,24 +135,36 @@ fn room_after(kind: Kind, people: People, room: People) -> People {
   room - people.abs()
 }
 
-fn schedule(column: Size, newborn: Row, survival: Table, migration: Table) -> Schedule {
+fn fractions(newborn: Row, survival: Table) -> Survival {
   claim succeeds
-    == (is_fraction(newborn, column)
-      and every row in survival.rows { is_fraction(row, column) }
-      and every row in migration.rows { is_number(row, column) })
+    == (is_fraction(newborn, 0)
+      and is_fraction(newborn, 1)
+      and every row in survival.rows { is_fraction(row, 0) and is_fraction(row, 1) })
   claim if succeeds {
-    ratio_in(newborn, column) == result.newborn_survival
-      and result.survival.size == survival.rows.size
-      and result.migration.size == migration.rows.size
-      and every at, row in survival.rows { ratio_in(row, column) == result.survival[at] }
-      and every at, row in migration.rows { people_in(row, column) == result.migration[at] }
+    ratio_in(newborn, 0) == result.newborn_female
+      and ratio_in(newborn, 1) == result.newborn_male
+      and result.female.size == survival.rows.size
+      and every at, row in survival.rows {
+        ratio_in(row, 0) == result.female[at] and ratio_in(row, 1) == result.male[at]
+      }
   }
 
-  Schedule {
-    newborn_survival: newborn.figures[column].fraction(),
-    survival: survival.rows.map(row => row.figures[column].fraction()),
-    migration: migration.rows.map(row => row.figures[column].people()),
+  Survival {
+    newborn_female: newborn.figures[0].fraction(),
+    female: survival.rows.map(row => row.figures[0].fraction()),
+    newborn_male: newborn.figures[1].fraction(),
+    male: survival.rows.map(row => row.figures[1].fraction()),
   }
+}
+
+fn migrants(column: Size, migration: Table) -> List<People> {
+  claim succeeds == every row in migration.rows { is_number(row, column) }
+  claim if succeeds {
+    result.size == migration.rows.size
+      and every at, row in migration.rows { people_in(row, column) == result[at] }
+  }
+
+  migration.rows.map(row => row.figures[column].people())
 }
 
 fn headcounts(column: Size, population: Table) -> List<Headcount> {
@@ -193,22 +207,22 @@ spec fn are_good(sources: Sources, layout: [Band]) -> Bool {
     and is_countable(migration)
 }
 
-pub fn load(sources: Sources, step: Years, girl_share: Fraction) -> Inputs {
+pub fn load(sources: Sources, calendar: Calendar, girl_share: Fraction) -> Inputs {
   claim if succeeds {
-    bands.is_laid_out(result.bands, step) and bands.covers_each_age_once(result.bands)
+    bands.is_laid_out(result.bands, calendar.step) and bands.covers_each_age_once(result.bands)
   }
 
   claim if succeeds {
-    result.assumptions.step == step and result.assumptions.girl_share == girl_share
+    result.outlook.calendar == calendar and result.outlook.girl_share == girl_share
   }
 
   // Only good tables are accepted, and good tables always are.
   claim if succeeds { are_good(sources, result.bands) }
   claim every layout: List<Band> {
-    if bands.is_laid_out(layout, step) and are_good(sources, layout) { succeeds }
+    if bands.is_laid_out(layout, calendar.step) and are_good(sources, layout) { succeeds }
   }
 
-  claim if succeeds { projection.is_countable(result.start, result.assumptions) }
+  claim if succeeds { projection.is_countable(result.start, result.outlook) }
 
   // Each figure is the one that's written in its own table, for its own band and sex.
   claim if succeeds {
@@ -222,30 +236,31 @@ pub fn load(sources: Sources, step: Years, girl_share: Fraction) -> Inputs {
   claim if succeeds {
     tables.read_rows(:fertility, sources.fertility, ["annual_rate"]) returns rows
       and every at, band in result.bands {
-        ratio_in(row_for(rows, band), 0) == result.assumptions.birth_rates[at]
+        ratio_in(row_for(rows, band), 0) == result.outlook.fertility.sets[0][at]
       }
   }
 
   claim if succeeds {
     tables.read_rows(:survival, sources.survival, sexes) returns rows
       and ratio_in(rows.first_where(row => is_newborn(row)), 0)
-        == result.assumptions.female.newborn_survival
+        == result.outlook.survival.sets[0].newborn_female
       and ratio_in(rows.first_where(row => is_newborn(row)), 1)
-        == result.assumptions.male.newborn_survival
+        == result.outlook.survival.sets[0].newborn_male
       and every at, band in result.bands {
-        ratio_in(row_for(banded(rows), band), 0) == result.assumptions.female.survival[at]
-          and ratio_in(row_for(banded(rows), band), 1) == result.assumptions.male.survival[at]
+        ratio_in(row_for(banded(rows), band), 0) == result.outlook.survival.sets[0].female[at]
+          and ratio_in(row_for(banded(rows), band), 1) == result.outlook.survival.sets[0].male[at]
       }
   }
 
   claim if succeeds {
     tables.read_rows(:migration, sources.migration, sexes) returns rows
       and every at, band in result.bands {
-        people_in(row_for(rows, band), 0) == result.assumptions.female.migration[at]
-          and people_in(row_for(rows, band), 1) == result.assumptions.male.migration[at]
+        people_in(row_for(rows, band), 0) == result.outlook.migration.sets[0].female[at]
+          and people_in(row_for(rows, band), 1) == result.outlook.migration.sets[0].male[at]
       }
   }
 
+  step = calendar.step
   population_rows = tables.read_rows(:population, sources.population, sexes)
   population = tables.arrange(:population, population_rows, step)
   check_size(:population, population)
@@ -269,12 +284,15 @@ pub fn load(sources: Sources, step: Years, girl_share: Fraction) -> Inputs {
   check_size(:migration, migration)
 
   start = Population { female: headcounts(0, population), male: headcounts(1, population) }
-  assumptions = Assumptions {
-    step,
-    birth_rates: rates(fertility),
+  moves = Migration { female: migrants(0, migration), male: migrants(1, migration) }
+  years: List<Int> = [calendar.start_year]
+  outlook = Outlook {
+    calendar,
+    band_count: population.bands.size,
     girl_share,
-    female: schedule(0, newborn, survival, migration),
-    male: schedule(1, newborn, survival, migration),
+    fertility: Timeline { years, sets: [rates(fertility)] },
+    survival: Timeline { years, sets: [fractions(newborn, survival)] },
+    migration: Timeline { years, sets: [moves] },
   }
 
   prove is_countable(population_rows)
@@ -282,6 +300,10 @@ pub fn load(sources: Sources, step: Years, girl_share: Fraction) -> Inputs {
   prove every row in population_rows { is_headcount(row, 0) and is_headcount(row, 1) }
   prove every row in fertility_rows { is_rate(row, 0) }
   proof population_fits(population.rows, start.female, start.male)
-  proof migration_fits(migration.rows, assumptions.female.migration, assumptions.male.migration)
-  Inputs { bands: population.bands, start, assumptions }
+  proof migration_fits(
+    migration.rows,
+    outlook.migration.sets[0].female,
+    outlook.migration.sets[0].male,
+  )
+  Inputs { bands: population.bands, start, outlook }
 }

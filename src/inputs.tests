@@ -1,5 +1,10 @@
 import ./county { County }
+import ./cohorts { Schedule }
+import ./outlooks { Assumptions }
+import ./steady
 import ./village
+
+fn in_steps_of(step: Years) -> Calendar { Calendar { start_year: 0, step } }
 
 fn edited(kind: Kind, change: fn(Str) -> Text) -> Sources {
   var sources = village.sources()
@@ -14,7 +19,7 @@ fn edited(kind: Kind, change: fn(Str) -> Text) -> Sources {
 }
 
 fn problem(kind: Kind, from: Str, to: Str) -> Text {
-  _ = load(edited(kind, text => text.replace(from, to)), 20, 0.4) catch e {
+  _ = load(edited(kind, text => text.replace(from, to)), in_steps_of(20), 0.4) catch e {
     return "{e.kind.name}: {e.message}"
   }
 
@@ -22,22 +27,22 @@ fn problem(kind: Kind, from: Str, to: Str) -> Text {
 }
 
 test "each figure lands in its place" {
-  loaded = load(village.sources(), 20, 0.4)
+  loaded = load(village.sources(), in_steps_of(20), 0.4)
   expect loaded.bands.map(band => band.label()) == ["0 to 19", "20 to 39", "40+"]
   expect loaded.start == Population { female: [100, 200, 300], male: [110, 190, 250] }
-  expect loaded.assumptions == Assumptions {
+  expect loaded.outlook == steady.outlook(Assumptions {
     step: 20,
     birth_rates: [0, 0.05, 0],
     girl_share: 0.4,
     female: Schedule { newborn_survival: 0.9, survival: [0.9, 0.8, 0.5], migration: [0, 10, 0] },
     male: Schedule { newborn_survival: 0.8, survival: [0.8, 0.7, 0.4], migration: [0, -5, 0] },
-  }
+  })
 }
 
 test "good tables are read the same however they're written" (place: County, seed: u64) {
-  loaded = load(place.sources(seed), place.step, place.assumptions().girl_share)
+  loaded = load(place.sources(seed), in_steps_of(place.step), place.assumptions().girl_share)
   expect loaded.start == place.start()
-  expect loaded.assumptions == place.assumptions()
+  expect loaded.outlook == steady.outlook(place.assumptions())
 }
 
 type Power = Int where -12 <= it <= 30
@@ -79,7 +84,11 @@ test "tables that disagree with each other are refused" {
 }
 
 test "tables that disagree with the step are refused" {
-  expect load(village.sources(), each(19, 21), 0.4) fails TableError { kind: :population, .. }
+  expect load(village.sources(), in_steps_of(each(19, 21)), 0.4) fails TableError {
+    kind: :population,
+    ..,
+  }
+
   expect problem(:migration, "0-19,0,0", "0-9,0,0\n10-19,0,0")
     == "migration: the band 0 to 9 isn't as wide as the step of 20 years"
 }
@@ -106,6 +115,6 @@ test "a damaged table is refused or projected, without a panic" (kind: Kind, at:
     bytes.utf8_lossy()
   })
 
-  loaded = load(sources, 20, 0.4) catch _ { return }
-  _ = projection.project(loaded.start, loaded.assumptions, 3) catch _ { return }
+  loaded = load(sources, in_steps_of(20), 0.4) catch _ { return }
+  _ = projection.project(loaded.start, loaded.outlook, 3) catch _ { return }
 }

@@ -9,7 +9,8 @@ import ./groups { Grouping }
 import ./inputs { Inputs, Sources }
 import ./numbers { Fraction, People, Ratio }
 import ./projection { Period, Stopped }
-import ./report { Calendar, Style }
+import ./report { Style }
+import ./timelines { Calendar }
 
 type Section = ages | totals
 type PeriodCount = Int where it >= 1
@@ -67,12 +68,13 @@ spec fn was_read(file: cli.File, text: Str) -> Bool {
 
 fn load(options: Options) -> Inputs {
   // Each table comes from the file that its own option names.
-  claim before inputs.load(sources, step, girl_share) {
+  claim before inputs.load(sources, calendar, girl_share) {
     was_read(options.population, sources.population)
       and was_read(options.fertility, sources.fertility)
       and was_read(options.survival, sources.survival)
       and was_read(options.migration, sources.migration)
-      and step == options.step
+      and calendar.start_year == options.start_year
+      and calendar.step == options.step
       and Ratio.from_float(options.girl_share, :half_even) == girl_share
   }
 
@@ -84,7 +86,8 @@ fn load(options: Options) -> Inputs {
   }
 
   girl_share = Ratio.from_float(options.girl_share, :half_even) else panic("it's from 0 to 1")
-  inputs.load(sources, options.step, girl_share) catch e {
+  calendar = Calendar { start_year: options.start_year, step: options.step }
+  inputs.load(sources, calendar, girl_share) catch e {
     file = match e.kind {
       :population => options.population.text()
       :fertility => options.fertility.text()
@@ -153,9 +156,9 @@ fn check_balances(
 
 fn run(options: Options) {
   // Nothing is projected but the tables that were accepted.
-  claim before projection.project(start, assumptions, count) {
+  claim before projection.project(start, outlook, count) {
     count == options.periods and any inputs.load(_, _, _) returned given {
-      start == given.start and assumptions == given.assumptions
+      start == given.start and outlook == given.outlook
     }
   }
 
@@ -212,11 +215,11 @@ fn run(options: Options) {
     fail Failure.bad_input("--split-at {e.age}: no band starts at that age")
   }
 
-  calendar = Calendar { start_year: options.start_year, step: options.step }
+  calendar = given.outlook.calendar
   tolerance = People.from_float(options.tolerance, :floor) else panic("it's at most a trillion")
   decimals = options.decimals else balance.decimals_for(tolerance)
 
-  periods = projection.project(given.start, given.assumptions, options.periods) catch stopped {
+  periods = projection.project(given.start, given.outlook, options.periods) catch stopped {
     fail stopped_in(stopped.period, calendar, explain(stopped, given.bands))
   }
 

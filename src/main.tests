@@ -4,6 +4,7 @@ import server/scenarios { CommandResult, run_command, start_command, write_file 
 import ./county { County }
 import ./projection { Population }
 import ./saving { Format, saved }
+import ./steady
 import ./tables { Kind }
 import ./village
 
@@ -311,7 +312,11 @@ test "prints what a plain model does" (place: County, seed: u64, splits: u16, pl
     + asked.map(band => " --split-at {band * place.step}").join("")
 
   with_tables(place.sources(seed), () => {
-    periods = projection.project(place.start(), place.assumptions(), 3) catch stopped {
+    periods = projection.project(
+      place.start(),
+      steady.outlook(place.assumptions()),
+      3,
+    ) catch stopped {
       expect cohort(options) == failure(1, model_stop(place, stopped))
       return
     }

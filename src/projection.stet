@@ -1,7 +1,7 @@
 // The cohort-component method: births, and the steps of a whole run.
-import ./bands { Years }
-import ./cohorts { Schedule, Shortfall }
+import ./cohorts { Shortfall }
 import ./numbers { Fraction, Headcount, People, Rate, max_people, nearest, share_of, times }
+import ./outlooks { Assumptions, Outlook }
 
 pub type Sex = female | male
 
@@ -10,14 +10,6 @@ pub data Population { female: List<Headcount>, male: List<Headcount> }
   where female.size == male.size
 
 pub fn Population.total(self) -> People { @female.sum() + @male.sum() }
-
-pub data Assumptions {
-  step: Years,
-  birth_rates: List<Rate>,
-  girl_share: Fraction,
-  female: Schedule,
-  male: Schedule,
-} where birth_rates.size == female.survival.size, birth_rates.size == male.survival.size
 
 pub data Totals { start: People, births: People, deaths: People, migration: People, end: People }
 
@@ -156,15 +148,14 @@ pub spec fn is_true_reason(start: Population, assumptions: Assumptions, reason: 
 }
 
 // The people, and the migrants whichever way they go, are each few enough that no sum overflows.
-pub spec fn is_countable(start: Population, assumptions: Assumptions) -> Bool {
-  headcount(start) <= max_people.units
-    and cohorts.movers(assumptions.female.migration) + cohorts.movers(assumptions.male.migration)
-      <= max_people.units
+pub spec fn is_countable(start: Population, outlook: Outlook) -> Bool {
+  headcount(start) <= max_people.units and outlooks.is_countable(outlook)
 }
 
 fn advance(start: Population, assumptions: Assumptions) -> Period {
   require start.female.size == assumptions.birth_rates.size
-  proved require is_countable(start, assumptions)
+  proved require headcount(start) <= max_people.units,
+    outlooks.are_countable(assumptions.female.migration, assumptions.male.migration)
   claim never panics
   claim if succeeds { follows(start, assumptions, result) }
   claim if succeeds {
@@ -209,30 +200,36 @@ pub spec fn after(start: Population, periods: [Period], done: Int) -> Population
   if 0 < done <= periods.size { periods[done - 1].population } else { start }
 }
 
-// Each period follows from the one before it, and the first from `start`.
-pub spec fn is_projection(start: Population, assumptions: Assumptions, periods: [Period]) -> Bool {
-  every done, period in periods { follows(after(start, periods, done), assumptions, period) }
+// Each period follows from the one before it, and the first from `start`, by its own figures.
+pub spec fn is_projection(start: Population, outlook: Outlook, periods: [Period]) -> Bool {
+  every done, period in periods {
+    follows(after(start, periods, done), outlook.assumptions(done), period)
+  }
 }
 
 // All the periods before the one that's named can be projected, and the reason is true of that one.
-pub spec fn is_true_stop(start: Population, assumptions: Assumptions, stopped: Stopped) -> Bool {
-  any earlier: List<Period> {
+pub spec fn is_true_stop(start: Population, outlook: Outlook, stopped: Stopped) -> Bool {
+  stopped.period >= 1 and any earlier: List<Period> {
     earlier.size == stopped.period - 1
-      and is_projection(start, assumptions, earlier)
-      and is_true_reason(after(start, earlier, earlier.size), assumptions, stopped.reason)
+      and is_projection(start, outlook, earlier)
+      and is_true_reason(
+        after(start, earlier, earlier.size),
+        outlook.assumptions(stopped.period - 1),
+        stopped.reason,
+      )
   }
 }
 
-pub fn project(start: Population, assumptions: Assumptions, count: Int) -> List<Period> {
-  require start.female.size == assumptions.birth_rates.size, count >= 0
-  proved require is_countable(start, assumptions)
+pub fn project(start: Population, outlook: Outlook, count: Int) -> List<Period> {
+  require start.female.size == outlook.band_count, count >= 0
+  proved require is_countable(start, outlook)
   claim never panics
   claim if succeeds {
-    result.size == count and is_projection(start, assumptions, result)
+    result.size == count and is_projection(start, outlook, result)
   }
 
   claim if fails stopped {
-    1 <= stopped.period <= count and is_true_stop(start, assumptions, stopped)
+    1 <= stopped.period <= count and is_true_stop(start, outlook, stopped)
   }
 
   claim if succeeds {
@@ -244,7 +241,8 @@ pub fn project(start: Population, assumptions: Assumptions, count: Int) -> List<
   }
 
   // Only departures can make a group negative, and it's never short by more than those who leave.
-  claim if fails Stopped { reason: :negative(sex, shortfall), .. } {
+  claim if fails Stopped { period, reason: :negative(sex, shortfall) } {
+    assumptions = outlook.assumptions(period - 1)
     migration = if sex is :female {
       assumptions.female.migration
     } else {
@@ -264,7 +262,8 @@ pub fn project(start: Population, assumptions: Assumptions, count: Int) -> List<
   // A period never has more babies than one a year for each woman who started it.
   claim if succeeds {
     every done, period in result {
-      period.totals.births.units <= after(start, result, done).female.sum().units * assumptions.step
+      period.totals.births.units
+        <= after(start, result, done).female.sum().units * outlook.calendar.step
     }
   }
 
@@ -278,10 +277,13 @@ pub fn project(start: Population, assumptions: Assumptions, count: Int) -> List<
   var periods = List<Period>()
   for done in 0..count {
     invariant headcount(after(start, periods, done)) <= max_people.units
-    invariant periods.size == done and is_projection(start, assumptions, periods)
+    invariant periods.size == done and is_projection(start, outlook, periods)
 
     current = if done == 0 { start } else { periods[done - 1].population }
-    next = advance(current, assumptions) catch reason { fail Stopped { period: done + 1, reason } }
+    next = advance(current, outlook.assumptions(done)) catch reason {
+      fail Stopped { period: done + 1, reason }
+    }
+
     periods.push(next)
   }
 

@@ -1,3 +1,8 @@
+import ./cohorts { Schedule }
+import ./outlooks { Migration }
+import ./steady
+import ./timelines { Timeline }
+
 fn village() -> Population {
   Population { female: [100, 200, 300], male: [110, 190, 250] }
 }
@@ -15,7 +20,7 @@ fn assumptions() -> Assumptions {
 // There are 200 mothers at the start and 90 at the end, so 145 * 0.05 * 20 babies: 58 girls and 87
 // boys. Of the females 10 + 40 + 150 + 5.8 die, and of the males 22 + 57 + 150 + 17.4.
 test "a step that was worked by hand" {
-  expect project(village(), assumptions(), 1) == [
+  expect project(village(), steady.outlook(assumptions()), 1) == [
     Period {
       totals: Totals { start: 1150, births: 145, deaths: 452.2, migration: 5, end: 847.8 },
       population: Population { female: [52.2, 100, 310], male: [69.6, 83, 233] },
@@ -23,17 +28,38 @@ test "a step that was worked by hand" {
   ]
 }
 
+test "each period is projected from the figures for its first year" {
+  unchanged = steady.outlook(assumptions())
+  childless = Outlook {
+    ..unchanged,
+    fertility: Timeline { years: [0, 20], sets: [[0, 0.05, 0], [0, 0, 0]] },
+  }
+
+  expect project(village(), childless, 2).map(period => period.totals.births) == [145, 0]
+
+  // No boys were born in the second period, so there are no young men to leave in the third.
+  expect project(village(), childless, 3) fails Stopped { period: 3, reason: :negative(:male, _) }
+
+  exodus = Migration { female: [0, 0, 0], male: [0, -60, 0] }
+  leaving = Outlook {
+    ..unchanged,
+    migration: Timeline { years: [0, 40], sets: [unchanged.migration.sets[0], exodus] },
+  }
+
+  expect project(village(), leaving, 5) fails Stopped { period: 3, reason: :negative(:male, _) }
+}
+
 test "a step's own babies aren't mothers in it" {
   var young = assumptions()
   young.birth_rates = [0.01, 0, 0]
   start = Population { female: [1000, 0, 0], male: [10, 0, 0] }
-  expect project(start, young, 1)[0].totals.births == 100
+  expect project(start, steady.outlook(young), 1)[0].totals.births == 100
 }
 
 test "a negative group is named, with its period" {
   var leaving = assumptions()
   leaving.male.migration[1] = -60
-  expect project(village(), leaving, 5) fails Stopped {
+  expect project(village(), steady.outlook(leaving), 5) fails Stopped {
     period: 2,
     reason: :negative(:male, Shortfall { band: 1, would_be: -4.32 }),
   }
@@ -44,7 +70,11 @@ test "a group is negative even if it's only short by rounding" {
   var leaving = assumptions()
   leaving.male.survival = [0, 0.5000005, 0.5000005]
   leaving.male.migration = [0, 0, -1.000001]
-  expect project(Population { female: [0, 0, 0], male: [0, 1, 1] }, leaving, 1) fails Stopped {
+  expect project(
+    Population { female: [0, 0, 0], male: [0, 1, 1] },
+    steady.outlook(leaving),
+    1,
+  ) fails Stopped {
     period: 1,
     reason: :negative(:male, Shortfall { band: 2, would_be: -0.000001 }),
   }
@@ -53,13 +83,13 @@ test "a group is negative even if it's only short by rounding" {
 test "of several negative groups, the youngest female one is named" {
   var leaving = assumptions()
   leaving.male.migration = [-1000, -1000, -1000]
-  expect project(village(), leaving, 1) fails Stopped {
+  expect project(village(), steady.outlook(leaving), 1) fails Stopped {
     period: 1,
     reason: :negative(:male, Shortfall { band: 0, would_be: -930.4 }),
   }
 
   leaving.female.migration = [0, -1000, -1000]
-  expect project(village(), leaving, 1) fails Stopped {
+  expect project(village(), steady.outlook(leaving), 1) fails Stopped {
     period: 1,
     reason: :negative(:female, Shortfall { band: 1, would_be: -910 }),
   }
@@ -68,7 +98,7 @@ test "of several negative groups, the youngest female one is named" {
 test "growth beyond what can be counted stops the run" {
   var booming = assumptions()
   booming.birth_rates = List.filled(3, 1)
-  expect project(village(), booming, 100) fails Stopped { reason: :too_large, .. }
+  expect project(village(), steady.outlook(booming), 100) fails Stopped { reason: :too_large, .. }
 }
 
 // The two bands have 600 and 480 billion babies. None survives, so the end isn't too large.
@@ -78,7 +108,7 @@ test "births that only pass a trillion once the bands are added up stop the run"
   booming.female.newborn_survival = 0
   booming.male.newborn_survival = 0
   start = Population { female: [0, 60_000_000_000, 0], male: [0, 0, 0] }
-  expect project(start, booming, 1) fails Stopped { period: 1, reason: :too_large }
+  expect project(start, steady.outlook(booming), 1) fails Stopped { period: 1, reason: :too_large }
 }
 
 test "the largest figures don't overflow" {
@@ -89,7 +119,7 @@ test "the largest figures don't overflow" {
   extreme.female.migration = [0, 0, max_people]
   extreme.male.migration = [0, 0, 0]
   start = Population { female: [0, 0, max_people], male: [0, 0, 0] }
-  expect project(start, extreme, 1) fails Stopped { period: 1, reason: :too_large }
+  expect project(start, steady.outlook(extreme), 1) fails Stopped { period: 1, reason: :too_large }
 }
 
 type Percent = Int where 0 <= it <= 100
@@ -160,7 +190,7 @@ test "matches a plain model" (rows: Rows, step: Step, girls: Percent, newborn: [
       for at, group in groups[sex] { next[sex][at] += F64(group.migration) }
     }
 
-    periods = project(start, given, number) catch stopped {
+    periods = project(start, steady.outlook(given), number) catch stopped {
       :negative(sex, shortfall) = stopped.reason else panic("these figures are small")
       expect stopped.period == number
       expect is_near(shortfall.would_be, next[Int(sex)][shortfall.band])

@@ -2,14 +2,10 @@
 import csv
 import unicode
 import ./balance { Balanced, Decimals }
-import ./bands { Band, Years }
+import ./bands { Band }
 import ./numbers { People }
 import ./projection { Population }
-
-pub data Calendar { start_year: Int, step: Years }
-
-// The year in which a period ends. Period 0 stands for the start.
-pub fn Calendar.year(self, period: Int) -> i128 { i128(@start_year) + i128(@step) * i128(period) }
+import ./timelines { Calendar }
 
 pub data Style { decimals: Decimals, is_csv: Bool = false }
 
