@@ -1,4 +1,5 @@
 // Reads one of the planner's CSV tables: a header, and then a row for each age band in any order.
+// A table with a from_year column has a set of those rows for each of its years.
 import csv
 import ./bands { Band, Years }
 import ./numbers { Fraction, Headcount, People, Rate, Ratio }
@@ -13,7 +14,10 @@ pub data Line { number: Int, cells: List<Text> }
 pub data Cell { kind: Kind, line: Int, column: Text, text: Text }
 
 // The figures are in the order that their columns were asked for.
-pub data Row { age: Cell, figures: List<Cell> }
+pub data Row { year: Int?, age: Cell, figures: List<Cell> }
+
+// The rows that have one year. A table with no years is a single set.
+pub data RowSet { year: Int?, rows: List<Row> }
 
 // There's a row for each band, youngest first.
 pub data Table { bands: List<Band>, rows: List<Row> } where bands.size == rows.size
@@ -83,6 +87,14 @@ fn Cell.band(self) -> Band {
   bands.parse(@text) else fail @is_not("an age band, such as 5-9, 5 to 9, 7 or 85+")
 }
 
+fn parse_year(text: Str) -> Int? {
+  if text.starts_with("+") { none } else { text.to_int() }
+}
+
+fn Cell.year(self) -> Int {
+  parse_year(@text) else fail @is_not("a year, such as 2025 or -10")
+}
+
 // Returns the rows that aren't blank, starting with the header.
 pub fn split_lines(kind: Kind, text: Str) -> List<Line> {
   // A stray quote stays in its cell, so it's still refused in an age or a figure.
@@ -123,6 +135,35 @@ spec fn has_columns(lines: [Line], columns: [Str]) -> Bool {
     and every at in 1..lines.size { lines[at].cells.size == lines[0].cells.size }
 }
 
+// The population table ignores a column of years.
+spec fn is_dated(kind: Kind, header: Line) -> Bool {
+  kind is not :population and any at in 0..header.cells.size { is_headed(header, at, "from_year") }
+}
+
+spec fn has_year(header: Line, line: Line) -> Bool {
+  every at, text in line.cells {
+    if is_headed(header, at, "from_year") { parse_year(text) is not none }
+  }
+}
+
+// If the table has a column of years, it has just one, with a year in each row.
+spec fn has_good_years(kind: Kind, lines: [Line]) -> Bool {
+  if lines.size > 0 and is_dated(kind, lines[0]) {
+    has_one_column(lines[0], "from_year")
+      and every at in 1..lines.size { has_year(lines[0], lines[at]) }
+  } else {
+    true
+  }
+}
+
+// `year` is what this line has under from_year, or none if the table has no years.
+spec fn is_year_of(year: Int?, kind: Kind, header: Line, line: Line) -> Bool {
+  if not is_dated(kind, header) { return year is none }
+  year is not none and every at, text in line.cells {
+    if is_headed(header, at, "from_year") { parse_year(text) == year }
+  }
+}
+
 // `cell` is what this line has under the heading `column`, wherever that is in the header.
 spec fn is_under(cell: Cell, column: Str, header: Line, line: Line) -> Bool {
   cell.line == line.number and cell.column == column and every at, text in line.cells {
@@ -151,10 +192,22 @@ fn find_column(kind: Kind, header: Line, column: Str) -> Size {
   at
 }
 
-// Returns each row's age and its cells in `columns`. Other columns are ignored.
+fn find_year_column(kind: Kind, header: Line) -> Size? {
+  claim succeeds == (not is_dated(kind, header) or has_one_column(header, "from_year"))
+  claim if succeeds { (result is not none) == is_dated(kind, header) }
+  claim if succeeds and result is some(at) { is_only_column(header, at, "from_year") }
+
+  if kind is :population or not header.cells.any(cell => cell.lower_ascii() == "from_year") {
+    return none
+  }
+
+  find_column(kind, header, "from_year")
+}
+
+// Returns each row's year, its age and its cells in `columns`. Other columns are ignored.
 pub fn read_rows(kind: Kind, text: Str, columns: [Str]) -> List<Row> {
   claim if split_lines(kind, text) returns written {
-    succeeds == has_columns(written, columns)
+    succeeds == (has_columns(written, columns) and has_good_years(kind, written))
   } else {
     fails
   }
@@ -164,6 +217,7 @@ pub fn read_rows(kind: Kind, text: Str, columns: [Str]) -> List<Row> {
     split_lines(kind, text) returns written
       and result.size == written.size - 1
       and every at, row in result { is_read_from(row, columns, written[0], written[at + 1]) }
+      and every at, row in result { is_year_of(row.year, kind, written[0], written[at + 1]) }
   }
 
   lines = split_lines(kind, text)
@@ -171,16 +225,27 @@ pub fn read_rows(kind: Kind, text: Str, columns: [Str]) -> List<Row> {
     else fail TableError { kind, message: "the header has no column called age" }
   age_at = find_column(kind, header, "age")
   places = columns.map(column => find_column(kind, header, column))
+  year_at = find_year_column(kind, header)
 
   var rows = List<Row>()
   for done, line in lines[1..] {
     invariant rows.size == done
     invariant every at, row in rows { is_read_from(row, columns, header, lines[at + 1]) }
     invariant every at in 1..=done { lines[at].cells.size == header.cells.size }
+    invariant every at, row in rows { is_year_of(row.year, kind, header, lines[at + 1]) }
+    invariant if year_at is not none {
+      every at in 1..=done { has_year(header, lines[at]) }
+    }
 
     if line.cells.size != header.cells.size {
       message = "a row has a different number of cells than the header"
       fail TableError { kind, line: line.number, message }
+    }
+
+    year: Int? = if year_at is some(at) {
+      Cell { kind, line: line.number, column: "from_year", text: line.cells[at] }.year()
+    } else {
+      none
     }
 
     age = Cell { kind, line: line.number, column: "age", text: line.cells[age_at] }
@@ -191,10 +256,53 @@ pub fn read_rows(kind: Kind, text: Str, columns: [Str]) -> List<Row> {
       text: line.cells[places[at]],
     })
 
-    rows.push(Row { age, figures })
+    rows.push(Row { year, age, figures })
   }
 
   rows
+}
+
+pub spec fn are_in_order(sets: [RowSet]) -> Bool {
+  sets.size > 0 and every at in 1..sets.size {
+    sets[at - 1].year is some(earlier) and sets[at].year is some(later) and earlier < later
+  }
+}
+
+// Each row is in the set for its year, and in no other. No set is made up.
+spec fn are_sets_of(sets: [RowSet], rows: [Row]) -> Bool {
+  every set in sets { set.rows == rows.filter(row => row.year == set.year) }
+    and every row in rows {
+      any set in sets { set.year == row.year }
+    }
+    and every set in sets { set.rows.size > 0 or rows.size == 0 }
+}
+
+fn split_sets(take rows: List<Row>) -> List<RowSet> {
+  proved require every row in rows { row.year is none }
+    or every row in rows { row.year is not none }
+  claim are_in_order(result) and are_sets_of(result, old rows)
+
+  if rows.all(row => row.year is none) { return [RowSet { year: none, rows }] }
+
+  by_year = rows.group_by(row => row.year else panic("every row has a year if one does"))
+  by_year.keys().sorted().map(year => RowSet { year, rows: by_year[year] })
+}
+
+// Returns the table's sets, earliest first.
+pub fn read_sets(kind: Kind, text: Str, columns: [Str]) -> List<RowSet> {
+  claim if read_rows(kind, text, columns) returns rows {
+    succeeds and are_in_order(result) and are_sets_of(result, rows)
+  } else {
+    fails
+  }
+
+  claim if succeeds {
+    every set in result {
+      every row in set.rows { row.figures.size == columns.size }
+    }
+  }
+
+  split_sets(read_rows(kind, text, columns))
 }
 
 spec fn is_for(row: Row, band: Band) -> Bool { bands.parse(row.age.text) == band }

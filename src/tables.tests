@@ -108,3 +108,55 @@ test "only a rate that's too high is blamed on its units" {
   )
   expect cell(text).rate() fails TableError { message, .. } and message.ends_with("isn't {wanted}")
 }
+
+// Each set's year, and the lines of its rows.
+fn sets_in(kind: Kind, text: Str) -> List<(Int?, List<Int>)> {
+  read_sets(kind, text, []).map(set => (set.year, set.rows.map(row => row.age.line)))
+}
+
+test "rows with the same year are a set, in any order and however the year is spelled" {
+  text = "age, From_Year\n0,2030\n0,-5\n0, 900\n1+,02030\n0,-0\n1+,-5\n1+,0\n"
+  expect sets_in(each(Kind.fertility, :survival, :migration), text)
+    == [(-5, [3, 7]), (0, [6, 8]), (900, [4]), (2030, [2, 5])]
+}
+
+test "a table with no years is one set" {
+  expect sets_in(:survival, "age,year\n0,2025\n1+,2030\n") == [(none, [2, 3])]
+  expect sets_in(:survival, "age,from_year\n") == [(none, [])]
+}
+
+test "the population table ignores from_year" {
+  expect sets_in(:population, "age,from_year,from_year\n0,2025,\n1+,soon,\n") == [(none, [2, 3])]
+}
+
+test "a year is digits with an optional minus sign" {
+  year = each(
+    "",
+    "-",
+    "+2025",
+    "--5",
+    "2025.0",
+    "2e3",
+    "2_025",
+    "20 25",
+    "0x10",
+    "2025-30",
+    "9223372036854775808",
+  )
+  expect sets_in(:fertility, "age,from_year\n0,2025\n1+,{year}\n") fails TableError {
+    line,
+    message,
+    ..,
+  }
+    and line == 3
+    and message == "from_year is \"{year}\", which isn't a year, such as 2025 or -10"
+}
+
+test "any start year can be written as a from_year" (year: Int) {
+  expect sets_in(:fertility, "age,from_year\n0+,{year}\n") == [(year, [2])]
+}
+
+test "a table has one column of years at most" {
+  expect sets_in(:migration, "from_year,age,FROM_YEAR\n1,0+,1\n") fails TableError { message, .. }
+    and message == "two columns are called from_year"
+}
