@@ -4,7 +4,7 @@ import ./cohorts
 import ./numbers { Fraction, Headcount, People, Rate, max_people }
 import ./outlooks { Migration, Outlook, Survival }
 import ./projection { Population }
-import ./tables { Kind, Row, Table, TableError, has_bands, people_in, ratio_in, row_for }
+import ./tables { Kind, Row, RowSet, Table, TableError, has_bands, people_in, ratio_in, row_for }
 import ./timelines { Calendar, Timeline }
 
 // The text of each table.
@@ -18,25 +18,28 @@ const sexes: [Str] = ["female", "male"]
 // The claims below find a sex's figure by its place in this list.
 claim sexes.size == 2 and sexes[0] == "female" and sexes[1] == "male"
 
-fn arrange_to_match(kind: Kind, rows: [Row], population: [Band], step: Years) -> Table {
+// `sheet` has just these rows, in the order of their bands in `layout`.
+spec fn is_arranged(sheet: Table, rows: [Row], layout: [Band]) -> Bool {
+  has_bands(rows, layout)
+    and sheet.bands == layout
+    and is_permutation(sheet.rows, rows)
+    and every at, band in layout { row_for(rows, band) == sheet.rows[at] }
+}
+
+fn arrange_to_match(kind: Kind, year: Int?, rows: [Row], population: [Band], step: Years) -> Table {
   require population.size > 0
   proved require bands.is_laid_out(population, step)
   claim succeeds == has_bands(rows, population)
-  claim if succeeds {
-    result.bands == population and is_permutation(result.rows, rows)
-  }
+  claim if succeeds { is_arranged(result, rows, population) }
 
-  claim if succeeds {
-    every at, band in population { row_for(rows, band) == result.rows[at] }
-  }
-
-  sheet = tables.arrange(kind, rows, step)
+  sheet = tables.arrange(kind, rows, step, year)
   if sheet.bands != population {
     // Both tables fit the step, so they can only differ in where they end.
     own = sheet.bands[sheet.bands.size - 1].label()
     wanted = population[population.size - 1].label()
     fail TableError {
       kind,
+      year,
       message: "its bands end at {own}, but the population's end at {wanted}",
     }
   }
@@ -46,7 +49,7 @@ fn arrange_to_match(kind: Kind, rows: [Row], population: [Band], step: Years) ->
 
 fn is_newborn(row: Row) -> Bool { row.age.text.lower_ascii() == "newborn" }
 
-fn newborn_row(survival: [Row]) -> Row {
+fn newborn_row(year: Int?, survival: [Row]) -> Row {
   claim succeeds == (survival.count(row => is_newborn(row)) == 1)
   claim if succeeds { survival.first_where(row => is_newborn(row)) == result }
   claim if succeeds {
@@ -57,10 +60,16 @@ fn newborn_row(survival: [Row]) -> Row {
 
   found = survival.filter(row => is_newborn(row))
   if found.get(1) is some(second) {
-    fail TableError { kind: :survival, line: second.age.line, message: "a second newborn row" }
+    fail TableError {
+      kind: :survival,
+      year,
+      line: second.age.line,
+      message: "a second newborn row",
+    }
   }
 
-  found.first() else fail TableError { kind: :survival, message: "no row has the age newborn" }
+  found.first()
+    else fail TableError { kind: :survival, year, message: "no row has the age newborn" }
 }
 
 spec fn is_number(row: Row, column: Int) -> Bool { people_in(row, column) is not none }
@@ -110,7 +119,7 @@ proof fn migration_fits(rows: [Row], female: [People], male: [People]) {
 }
 
 // Departures count as much as arrivals, so that no sum of a table's figures can overflow.
-fn check_size(kind: Kind, sheet: Table) {
+fn check_size(kind: Kind, year: Int?, sheet: Table) {
   proved require every row in sheet.rows { row.figures.size == 2 }
   claim succeeds == is_countable(sheet.rows)
 
@@ -122,39 +131,17 @@ fn check_size(kind: Kind, sheet: Table) {
       is_number(sheet.rows[at], 0) and is_number(sheet.rows[at], 1)
     }
 
-    room = room_after(kind, row.figures[0].people(), room)
-    room = room_after(kind, row.figures[1].people(), room)
+    room = room_after(kind, year, row.figures[0].people(), room)
+    room = room_after(kind, year, row.figures[1].people(), room)
   }
 }
 
-fn room_after(kind: Kind, people: People, room: People) -> People {
+fn room_after(kind: Kind, year: Int?, people: People, room: People) -> People {
   if people > room or people < -room {
-    fail TableError { kind, message: "its figures come to more than a trillion people" }
+    fail TableError { kind, year, message: "its figures come to more than a trillion people" }
   }
 
   room - people.abs()
-}
-
-fn fractions(newborn: Row, survival: Table) -> Survival {
-  claim succeeds
-    == (is_fraction(newborn, 0)
-      and is_fraction(newborn, 1)
-      and every row in survival.rows { is_fraction(row, 0) and is_fraction(row, 1) })
-  claim if succeeds {
-    ratio_in(newborn, 0) == result.newborn_female
-      and ratio_in(newborn, 1) == result.newborn_male
-      and result.female.size == survival.rows.size
-      and every at, row in survival.rows {
-        ratio_in(row, 0) == result.female[at] and ratio_in(row, 1) == result.male[at]
-      }
-  }
-
-  Survival {
-    newborn_female: newborn.figures[0].fraction(),
-    female: survival.rows.map(row => row.figures[0].fraction()),
-    newborn_male: newborn.figures[1].fraction(),
-    male: survival.rows.map(row => row.figures[1].fraction()),
-  }
 }
 
 fn migrants(column: Size, migration: Table) -> List<People> {
@@ -177,6 +164,59 @@ fn headcounts(column: Size, population: Table) -> List<Headcount> {
   population.rows.map(row => row.figures[column].headcount())
 }
 
+spec fn banded(survival: [Row]) -> [Row] { survival.filter(row => not is_newborn(row)) }
+
+// A good set has just the bands of `layout`, and its figures are in range.
+spec fn is_good_population(rows: [Row], layout: [Band]) -> Bool {
+  has_bands(rows, layout)
+    and is_countable(rows)
+    and every row in rows { is_headcount(row, 0) and is_headcount(row, 1) }
+}
+
+spec fn is_good_fertility(rows: [Row], layout: [Band]) -> Bool {
+  has_bands(rows, layout) and every row in rows { is_rate(row, 0) }
+}
+
+spec fn is_good_survival(rows: [Row], layout: [Band]) -> Bool {
+  has_bands(banded(rows), layout)
+    and rows.count(row => is_newborn(row)) == 1
+    and every row in rows { is_fraction(row, 0) and is_fraction(row, 1) }
+}
+
+spec fn is_good_migration(rows: [Row], layout: [Band]) -> Bool {
+  has_bands(rows, layout) and is_countable(rows)
+}
+
+// Each figure is the one that's written in `rows`, for its own band and sex.
+spec fn is_population_in(start: Population, rows: [Row], layout: [Band]) -> Bool {
+  start.female.size == layout.size and every at, band in layout {
+    people_in(row_for(rows, band), 0) == start.female[at]
+      and people_in(row_for(rows, band), 1) == start.male[at]
+  }
+}
+
+spec fn is_fertility_in(rates: [Rate], rows: [Row], layout: [Band]) -> Bool {
+  rates.size == layout.size
+    and every at, band in layout { ratio_in(row_for(rows, band), 0) == rates[at] }
+}
+
+spec fn is_survival_in(survival: Survival, rows: [Row], layout: [Band]) -> Bool {
+  ratio_in(rows.first_where(row => is_newborn(row)), 0) == survival.newborn_female
+    and ratio_in(rows.first_where(row => is_newborn(row)), 1) == survival.newborn_male
+    and survival.female.size == layout.size
+    and every at, band in layout {
+      ratio_in(row_for(banded(rows), band), 0) == survival.female[at]
+        and ratio_in(row_for(banded(rows), band), 1) == survival.male[at]
+    }
+}
+
+spec fn is_migration_in(migration: Migration, rows: [Row], layout: [Band]) -> Bool {
+  migration.female.size == layout.size and every at, band in layout {
+    people_in(row_for(rows, band), 0) == migration.female[at]
+      and people_in(row_for(rows, band), 1) == migration.male[at]
+  }
+}
+
 fn rates(fertility: Table) -> List<Rate> {
   claim succeeds == every row in fertility.rows { is_rate(row, 0) }
   claim if succeeds {
@@ -187,24 +227,86 @@ fn rates(fertility: Table) -> List<Rate> {
   fertility.rows.map(row => row.figures[0].rate())
 }
 
-spec fn banded(survival: [Row]) -> [Row] { survival.filter(row => not is_newborn(row)) }
+data SurvivalSheet { newborn: Row, banded: Table }
 
-// All four tables can be read, have just the bands of `layout`, and have their figures in range.
-spec fn are_good(sources: Sources, layout: [Band]) -> Bool {
+fn arrange_survival(set: RowSet, layout: [Band], step: Years) -> SurvivalSheet {
+  require layout.size > 0
+  proved require bands.is_laid_out(layout, step)
+
+  banded_rows = set.rows.filter(row => not is_newborn(row))
+  sheet = arrange_to_match(:survival, set.year, banded_rows, layout, step)
+  SurvivalSheet { newborn: newborn_row(set.year, set.rows), banded: sheet }
+}
+
+fn fractions(sheet: SurvivalSheet) -> Survival {
+  Survival {
+    newborn_female: sheet.newborn.figures[0].fraction(),
+    female: sheet.banded.rows.map(row => row.figures[0].fraction()),
+    newborn_male: sheet.newborn.figures[1].fraction(),
+    male: sheet.banded.rows.map(row => row.figures[1].fraction()),
+  }
+}
+
+fn read_migration(set: RowSet, layout: [Band], step: Years) -> Migration {
+  require layout.size > 0
+  proved require bands.is_laid_out(layout, step), every row in set.rows { row.figures.size == 2 }
+  claim succeeds == is_good_migration(set.rows, layout)
+  claim if succeeds { is_migration_in(result, set.rows, layout) }
+  claim if succeeds { outlooks.are_countable(result.female, result.male) }
+
+  sheet = arrange_to_match(:migration, set.year, set.rows, layout, step)
+  check_size(:migration, set.year, sheet)
+  migration = Migration { female: migrants(0, sheet), male: migrants(1, sheet) }
+  proof migration_fits(sheet.rows, migration.female, migration.male)
+  migration
+}
+
+// Some set applies from the start, and no change falls inside a step.
+spec fn are_well_timed(sets: [RowSet], calendar: Calendar) -> Bool {
+  start = calendar.start_year
+  any set in sets { (set.year else start) <= start }
+    and every set in sets { ((set.year else start) - start) % calendar.step == 0 }
+}
+
+// Each set has its own year, and a table with no years applies from the start.
+spec fn are_years_of(years: [Int], sets: [RowSet], calendar: Calendar) -> Bool {
+  years.size == sets.size
+    and every at, set in sets { years[at] == (set.year else calendar.start_year) }
+}
+
+fn check_years(kind: Kind, sets: [RowSet], calendar: Calendar) -> List<Int> {
+  proved require tables.are_in_order(sets)
+  claim succeeds == are_well_timed(sets, calendar)
+  claim if succeeds { are_years_of(result, sets, calendar) }
+
+  start = calendar.start_year
+  years = sets.map(set => set.year else start)
+  if years[0] > start {
+    message = "the earliest year has to be the start year, {start}, or before it"
+    fail TableError { kind, year: years[0], message }
+  }
+
+  if years.first_where(year => (i128(year) - start) % calendar.step != 0) is some(year) {
+    message = "that isn't a whole number of {calendar.step}-year steps from the start year, {start}"
+    fail TableError { kind, year, message }
+  }
+
+  years
+}
+
+// All four tables can be read, and each of their sets is good, whether or not a period uses it.
+spec fn are_good(sources: Sources, layout: [Band], calendar: Calendar) -> Bool {
   tables.read_rows(:population, sources.population, sexes) returns population
-    and has_bands(population, layout)
-    and is_countable(population)
-    and every row in population { is_headcount(row, 0) and is_headcount(row, 1) }
-    and tables.read_rows(:fertility, sources.fertility, ["annual_rate"]) returns fertility
-    and has_bands(fertility, layout)
-    and every row in fertility { is_rate(row, 0) }
-    and tables.read_rows(:survival, sources.survival, sexes) returns survival
-    and has_bands(banded(survival), layout)
-    and survival.count(row => is_newborn(row)) == 1
-    and every row in survival { is_fraction(row, 0) and is_fraction(row, 1) }
-    and tables.read_rows(:migration, sources.migration, sexes) returns migration
-    and has_bands(migration, layout)
-    and is_countable(migration)
+    and is_good_population(population, layout)
+    and tables.read_sets(:fertility, sources.fertility, ["annual_rate"]) returns fertility
+    and every set in fertility { is_good_fertility(set.rows, layout) }
+    and are_well_timed(fertility, calendar)
+    and tables.read_sets(:survival, sources.survival, sexes) returns survival
+    and every set in survival { is_good_survival(set.rows, layout) }
+    and are_well_timed(survival, calendar)
+    and tables.read_sets(:migration, sources.migration, sexes) returns migration
+    and every set in migration { is_good_migration(set.rows, layout) }
+    and are_well_timed(migration, calendar)
 }
 
 pub fn load(sources: Sources, calendar: Calendar, girl_share: Fraction) -> Inputs {
@@ -217,93 +319,81 @@ pub fn load(sources: Sources, calendar: Calendar, girl_share: Fraction) -> Input
   }
 
   // Only good tables are accepted, and good tables always are.
-  claim if succeeds { are_good(sources, result.bands) }
+  claim if succeeds { are_good(sources, result.bands, calendar) }
   claim every layout: List<Band> {
-    if bands.is_laid_out(layout, calendar.step) and are_good(sources, layout) { succeeds }
+    if bands.is_laid_out(layout, calendar.step) and are_good(sources, layout, calendar) { succeeds }
   }
 
   claim if succeeds { projection.is_countable(result.start, result.outlook) }
 
-  // Each figure is the one that's written in its own table, for its own band and sex.
+  // Each figure is the one that's written in its own table, for its own year, band and sex.
   claim if succeeds {
     tables.read_rows(:population, sources.population, sexes) returns rows
-      and every at, band in result.bands {
-        people_in(row_for(rows, band), 0) == result.start.female[at]
-          and people_in(row_for(rows, band), 1) == result.start.male[at]
+      and is_population_in(result.start, rows, result.bands)
+  }
+
+  claim if succeeds {
+    tables.read_sets(:fertility, sources.fertility, ["annual_rate"]) returns sets
+      and are_years_of(result.outlook.fertility.years, sets, calendar)
+      and every at, set in sets {
+        is_fertility_in(result.outlook.fertility.sets[at], set.rows, result.bands)
       }
   }
 
   claim if succeeds {
-    tables.read_rows(:fertility, sources.fertility, ["annual_rate"]) returns rows
-      and every at, band in result.bands {
-        ratio_in(row_for(rows, band), 0) == result.outlook.fertility.sets[0][at]
+    tables.read_sets(:survival, sources.survival, sexes) returns sets
+      and are_years_of(result.outlook.survival.years, sets, calendar)
+      and every at, set in sets {
+        is_survival_in(result.outlook.survival.sets[at], set.rows, result.bands)
       }
   }
 
   claim if succeeds {
-    tables.read_rows(:survival, sources.survival, sexes) returns rows
-      and ratio_in(rows.first_where(row => is_newborn(row)), 0)
-        == result.outlook.survival.sets[0].newborn_female
-      and ratio_in(rows.first_where(row => is_newborn(row)), 1)
-        == result.outlook.survival.sets[0].newborn_male
-      and every at, band in result.bands {
-        ratio_in(row_for(banded(rows), band), 0) == result.outlook.survival.sets[0].female[at]
-          and ratio_in(row_for(banded(rows), band), 1) == result.outlook.survival.sets[0].male[at]
-      }
-  }
-
-  claim if succeeds {
-    tables.read_rows(:migration, sources.migration, sexes) returns rows
-      and every at, band in result.bands {
-        people_in(row_for(rows, band), 0) == result.outlook.migration.sets[0].female[at]
-          and people_in(row_for(rows, band), 1) == result.outlook.migration.sets[0].male[at]
+    tables.read_sets(:migration, sources.migration, sexes) returns sets
+      and are_years_of(result.outlook.migration.years, sets, calendar)
+      and every at, set in sets {
+        is_migration_in(result.outlook.migration.sets[at], set.rows, result.bands)
       }
   }
 
   step = calendar.step
   population_rows = tables.read_rows(:population, sources.population, sexes)
   population = tables.arrange(:population, population_rows, step)
-  check_size(:population, population)
+  check_size(:population, none, population)
+  ages = population.bands
 
-  fertility_rows = tables.read_rows(:fertility, sources.fertility, ["annual_rate"])
-  fertility = arrange_to_match(:fertility, fertility_rows, population.bands, step)
+  fertility = tables.read_sets(:fertility, sources.fertility, ["annual_rate"])
+  fertility_sheets =
+    fertility.map(set => arrange_to_match(:fertility, set.year, set.rows, ages, step))
 
-  survival_rows = tables.read_rows(:survival, sources.survival, sexes)
-  banded_rows = survival_rows.filter(row => not is_newborn(row))
-  survival = arrange_to_match(:survival, banded_rows, population.bands, step)
-  newborn = newborn_row(survival_rows)
+  survival = tables.read_sets(:survival, sources.survival, sexes)
+  survival_sheets = survival.map(set => arrange_survival(set, ages, step))
 
-  // The survival table's rows are the newborn row and the banded ones.
-  prove every column in 0..2 {
-    (every row in survival_rows { is_fraction(row, column) })
-      == (is_fraction(newborn, column) and every row in survival.rows { is_fraction(row, column) })
-  }
+  migration = tables.read_sets(:migration, sources.migration, sexes)
+  migration_sets = migration.map(set => read_migration(set, ages, step))
 
-  migration_rows = tables.read_rows(:migration, sources.migration, sexes)
-  migration = arrange_to_match(:migration, migration_rows, population.bands, step)
-  check_size(:migration, migration)
-
+  // A fault in any table's bands is reported before a figure that's out of range.
   start = Population { female: headcounts(0, population), male: headcounts(1, population) }
-  moves = Migration { female: migrants(0, migration), male: migrants(1, migration) }
-  years: List<Int> = [calendar.start_year]
   outlook = Outlook {
     calendar,
-    band_count: population.bands.size,
+    band_count: ages.size,
     girl_share,
-    fertility: Timeline { years, sets: [rates(fertility)] },
-    survival: Timeline { years, sets: [fractions(newborn, survival)] },
-    migration: Timeline { years, sets: [moves] },
+    fertility: Timeline {
+      years: check_years(:fertility, fertility, calendar),
+      sets: fertility_sheets.map(sheet => rates(sheet)),
+    },
+    survival: Timeline {
+      years: check_years(:survival, survival, calendar),
+      sets: survival_sheets.map(sheet => fractions(sheet)),
+    },
+    migration: Timeline {
+      years: check_years(:migration, migration, calendar),
+      sets: migration_sets,
+    },
   }
 
   prove is_countable(population_rows)
-  prove is_countable(migration_rows)
   prove every row in population_rows { is_headcount(row, 0) and is_headcount(row, 1) }
-  prove every row in fertility_rows { is_rate(row, 0) }
   proof population_fits(population.rows, start.female, start.male)
-  proof migration_fits(
-    migration.rows,
-    outlook.migration.sets[0].female,
-    outlook.migration.sets[0].male,
-  )
-  Inputs { bands: population.bands, start, outlook }
+  Inputs { bands: ages, start, outlook }
 }

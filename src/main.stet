@@ -95,7 +95,9 @@ fn load(options: Options) -> Inputs {
       :migration => options.migration.text()
     }
 
-    place = if e.line is some(line) { "{file}, line {line}" } else { "{file}" }
+    var place = "{file}"
+    if e.year is some(year) { place.add(", from_year {year}") }
+    if e.line is some(line) { place.add(", line {line}") }
     fail Failure.bad_input("{e.kind.name} table {place}: {e.message}")
   }
 }

@@ -229,6 +229,119 @@ test "an accent in a column that isn't read is ignored, in UTF-8 or Windows-1252
   })
 }
 
+// Rows for the hamlet's three bands in one year, with these figures for the middle band.
+fn fertility_from(year: Int, rate: Str) -> Text {
+  "{year},0 to 19,0\n{year},20 to 39,{rate}\n{year},40+,0\n"
+}
+
+fn migration_from(year: Int, both_sexes: Str) -> Text {
+  "{year},0 to 19,0,0\n{year},20 to 39,{both_sexes}\n{year},40+,0,0\n"
+}
+
+fn write_fertility(sets: [(Int, Str)]) {
+  rows = sets.map(((year, rate)) => fertility_from(year, rate))
+  write_file("f.csv", "from_year,age,annual_rate\n" + rows.join(""))
+}
+
+fn write_migration(sets: [(Int, Str)]) {
+  rows = sets.map(((year, both_sexes)) => migration_from(year, both_sexes))
+  write_file("m.csv", "from_year,age,female,male\n" + rows.join(""))
+}
+
+const improving_survival = """
+  from_year,age,female,male
+  2025,newborn,0.9,0.8
+  2025,0 to 19,1,1
+  2025,20 to 39,0.9,0.8
+  2025,40+,0.5,0.5
+  2065,newborn,1,1
+  2065,0 to 19,1,1
+  2065,20 to 39,1,0.9
+  2065,40+,0.7,0.6
+
+  """
+
+fn sixty_years(options: Str) -> CommandResult {
+  cohort("--girl-share 0.5 --periods 3 --tolerance 2 --start-year 2025 {options}")
+}
+
+test "a period uses each table's latest set" with scenarios {
+  with_hamlet(["0", "0.05", "0"], () => {
+    write_fertility([(2065, "0.025"), (2005, "0.05"), (1985, "0.1")])
+    write_migration([(2025, "10,-10"), (2045, "30,20"), (2065, "0,0"), (2105, "-900,-900")])
+    expected = totals_header + """
+      1,2025,2045,460,90,74,0,476,0
+      2,2045,2065,476,78,122,50,482,0
+      3,2065,2085,482,28,152,0,357,-1
+
+      """
+    expect sixty_years("--csv totals") == CommandResult { stdout: expected }
+  })
+}
+
+test "a change can't fall inside a step, even one that isn't projected" with scenarios {
+  year = each(2035, 2015, 3000, Int.min_value(), Int.max_value())
+  with_hamlet(["0", "0.05", "0"], () => {
+    write_migration([(2025, "10,-10"), (year, "0,0")])
+    expect sixty_years("--csv totals") == failure(
+      2,
+      "migration table m.csv, from_year {year}: "
+        + "that isn't a whole number of 20-year steps from the start year, 2025",
+    )
+  })
+}
+
+test "a table has to have figures by the start year" with scenarios {
+  with_hamlet(["0", "0.05", "0"], () => {
+    write_fertility([(2045, "0.05"), (2065, "0.04")])
+    expect sixty_years("") == failure(
+      2,
+      "fertility table f.csv, from_year 2045: "
+        + "the earliest year has to be the start year, 2025, or before it",
+    )
+  })
+}
+
+test "a set that no period uses has to be whole, and is named by its year" with scenarios {
+  (from, to, why) = each(
+    ("2125,newborn,1,1\n", "", ": no row has the age newborn"),
+    ("2125,40+", "2125,newborn,1,1\n2125,40+", ", line 9: a second newborn row"),
+    ("2125,0 to 19,1,1\n", "", ": there's a gap: no band has ages 0 to 19"),
+    ("2125,20 to 39", "2125,19 to 39", ": the bands 0 to 19 and 19 to 39 overlap"),
+    ("20 to 39,1,0.9\n2125,40+", "20+", ": its bands end at 20+, but the population's end at 40+"),
+    ("2125,0 to 19,1,1\n2125,20 to 39,1,0.9\n2125,40+,0.7,0.6", "", ": there are no age bands"),
+  )
+  with_hamlet(["0", "0.05", "0"], () => {
+    write_file("s.csv", improving_survival.replace("2065", "2125").replace(from, to))
+    expect sixty_years("--csv totals") == failure(2, "survival table s.csv, from_year 2125{why}")
+  })
+}
+
+test "a bad cell in any set is named by its line" with scenarios {
+  with_hamlet(["0", "0.05", "0"], () => {
+    write_fertility([(2025, "0.05"), (2225, "1.5")])
+    expect sixty_years("--periods 2")
+      == failure(2, "fertility table f.csv, line 6: annual_rate is \"1.5\", {above_one}")
+    write_file("f.csv", "from_year,age,annual_rate\n2025,0-19,0\n,20-39,0\n2025,40+,0\n")
+    expect sixty_years("") == failure(
+      2,
+      `fertility table f.csv, line 3: from_year is "", which isn't a year, such as 2025 or -10`,
+    )
+  })
+}
+
+test "migration's limit of a trillion is on each set" with scenarios {
+  with_hamlet(["0", "0.05", "0"], () => {
+    write_migration([(2005, "5e11,-5e11"), (2025, "0,0"), (2125, "-5e11,5e11")])
+    expect sixty_years("").exit_code == 0
+    write_migration([(2025, "0,0"), (2125, "-5e11,500000000000.000001")])
+    expect sixty_years("") == failure(
+      2,
+      "migration table m.csv, from_year 2125: its figures come to more than a trillion people",
+    )
+  })
+}
+
 test "options are checked" with scenarios {
   (name, value) = each(
     ("--girl-share", "48.8"),

@@ -6,7 +6,8 @@ import ./numbers { Fraction, Headcount, People, Rate, Ratio }
 
 pub type Kind = population | fertility | survival | migration
 
-pub data TableError { kind: Kind, line: Int? = none, message: Text }
+// `year` names the set that's at fault. A bad cell only has its line.
+pub data TableError { kind: Kind, year: Int? = none, line: Int? = none, message: Text }
 
 // A row as it's written in the file, without the spaces around its cells.
 pub data Line { number: Int, cells: List<Text> }
@@ -322,8 +323,8 @@ pub spec fn row_for(rows: [Row], band: Band) -> Row? {
   rows.first_where(row => is_for(row, band))
 }
 
-// Puts the rows in order of age, and checks their bands.
-pub fn arrange(kind: Kind, rows: [Row], step: Years) -> Table {
+// Puts the rows of the set for `year` in order of age, and checks their bands.
+pub fn arrange(kind: Kind, rows: [Row], step: Years, year: Int? = none) -> Table {
   claim if succeeds {
     bands.is_laid_out(result.bands, step) and bands.covers_each_age_once(result.bands)
   }
@@ -358,7 +359,7 @@ pub fn arrange(kind: Kind, rows: [Row], step: Years) -> Table {
     bands.has_one_order(layout, wanted, step)
   }
 
-  bands.check_layout(layout, step) catch e { fail TableError { kind, message: e.message() } }
+  bands.check_layout(layout, step) catch e { fail TableError { kind, year, message: e.message() } }
   proof bands.are_in_order(layout)
   proof permutation_has_same_items(labeled, unsorted)
   prove every at, band in layout {
