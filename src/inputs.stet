@@ -10,6 +10,9 @@ import ./timelines { Calendar, Timeline }
 // The text of each table.
 pub data Sources { population: Text, fertility: Text, survival: Text, migration: Text }
 
+// The tables whose figures can change over the years.
+pub type Changing = fertility | survival | migration
+
 pub data Inputs { bands: List<Band>, start: Population, outlook: Outlook }
   where start.female.size == bands.size, outlook.band_count == bands.size
 
@@ -261,11 +264,12 @@ fn read_migration(set: RowSet, layout: [Band], step: Years) -> Migration {
   migration
 }
 
-// Some set applies from the start, and no change falls inside a step.
-spec fn are_well_timed(sets: [RowSet], calendar: Calendar) -> Bool {
+// Some set applies from the start, and no change falls inside a step unless it's interpolated.
+spec fn are_well_timed(sets: [RowSet], calendar: Calendar, is_interpolated: Bool) -> Bool {
   start = calendar.start_year
-  any set in sets { (set.year else start) <= start }
-    and every set in sets { ((set.year else start) - start) % calendar.step == 0 }
+  any set in sets { (set.year else start) <= start } and every set in sets {
+    is_interpolated or ((set.year else start) - start) % calendar.step == 0
+  }
 }
 
 // Each set has its own year, and a table with no years applies from the start.
@@ -274,9 +278,9 @@ spec fn are_years_of(years: [Int], sets: [RowSet], calendar: Calendar) -> Bool {
     and every at, set in sets { years[at] == (set.year else calendar.start_year) }
 }
 
-fn check_years(kind: Kind, sets: [RowSet], calendar: Calendar) -> List<Int> {
+fn check_years(kind: Kind, sets: [RowSet], calendar: Calendar, is_interpolated: Bool) -> List<Int> {
   proved require tables.are_in_order(sets)
-  claim succeeds == are_well_timed(sets, calendar)
+  claim succeeds == are_well_timed(sets, calendar, is_interpolated)
   claim if succeeds { are_years_of(result, sets, calendar) }
 
   start = calendar.start_year
@@ -286,8 +290,11 @@ fn check_years(kind: Kind, sets: [RowSet], calendar: Calendar) -> List<Int> {
     fail TableError { kind, year: years[0], message }
   }
 
+  if is_interpolated { return years }
   if years.first_where(year => (i128(year) - start) % calendar.step != 0) is some(year) {
-    message = "that isn't a whole number of {calendar.step}-year steps from the start year, {start}"
+    message =
+      "that isn't a whole number of {calendar.step}-year steps from the start year, {start}, "
+        + "so it needs --interpolate {kind.name}"
     fail TableError { kind, year, message }
   }
 
@@ -295,21 +302,31 @@ fn check_years(kind: Kind, sets: [RowSet], calendar: Calendar) -> List<Int> {
 }
 
 // All four tables can be read, and each of their sets is good, whether or not a period uses it.
-spec fn are_good(sources: Sources, layout: [Band], calendar: Calendar) -> Bool {
+spec fn are_good(
+  sources: Sources,
+  layout: [Band],
+  calendar: Calendar,
+  interpolated: [Changing],
+) -> Bool {
   tables.read_rows(:population, sources.population, sexes) returns population
     and is_good_population(population, layout)
     and tables.read_sets(:fertility, sources.fertility, ["annual_rate"]) returns fertility
     and every set in fertility { is_good_fertility(set.rows, layout) }
-    and are_well_timed(fertility, calendar)
+    and are_well_timed(fertility, calendar, interpolated.has(:fertility))
     and tables.read_sets(:survival, sources.survival, sexes) returns survival
     and every set in survival { is_good_survival(set.rows, layout) }
-    and are_well_timed(survival, calendar)
+    and are_well_timed(survival, calendar, interpolated.has(:survival))
     and tables.read_sets(:migration, sources.migration, sexes) returns migration
     and every set in migration { is_good_migration(set.rows, layout) }
-    and are_well_timed(migration, calendar)
+    and are_well_timed(migration, calendar, interpolated.has(:migration))
 }
 
-pub fn load(sources: Sources, calendar: Calendar, girl_share: Fraction) -> Inputs {
+pub fn load(
+  sources: Sources,
+  calendar: Calendar,
+  girl_share: Fraction,
+  interpolated: [Changing] = [],
+) -> Inputs {
   claim if succeeds {
     bands.is_laid_out(result.bands, calendar.step) and bands.covers_each_age_once(result.bands)
   }
@@ -319,9 +336,12 @@ pub fn load(sources: Sources, calendar: Calendar, girl_share: Fraction) -> Input
   }
 
   // Only good tables are accepted, and good tables always are.
-  claim if succeeds { are_good(sources, result.bands, calendar) }
+  claim if succeeds { are_good(sources, result.bands, calendar, interpolated) }
   claim every layout: List<Band> {
-    if bands.is_laid_out(layout, calendar.step) and are_good(sources, layout, calendar) { succeeds }
+    if bands.is_laid_out(layout, calendar.step)
+        and are_good(sources, layout, calendar, interpolated) {
+      succeeds
+    }
   }
 
   claim if succeeds { projection.is_countable(result.start, result.outlook) }
@@ -335,6 +355,7 @@ pub fn load(sources: Sources, calendar: Calendar, girl_share: Fraction) -> Input
   claim if succeeds {
     tables.read_sets(:fertility, sources.fertility, ["annual_rate"]) returns sets
       and are_years_of(result.outlook.fertility.years, sets, calendar)
+      and result.outlook.fertility.is_interpolated == interpolated.has(:fertility)
       and every at, set in sets {
         is_fertility_in(result.outlook.fertility.sets[at], set.rows, result.bands)
       }
@@ -343,6 +364,7 @@ pub fn load(sources: Sources, calendar: Calendar, girl_share: Fraction) -> Input
   claim if succeeds {
     tables.read_sets(:survival, sources.survival, sexes) returns sets
       and are_years_of(result.outlook.survival.years, sets, calendar)
+      and result.outlook.survival.is_interpolated == interpolated.has(:survival)
       and every at, set in sets {
         is_survival_in(result.outlook.survival.sets[at], set.rows, result.bands)
       }
@@ -351,6 +373,7 @@ pub fn load(sources: Sources, calendar: Calendar, girl_share: Fraction) -> Input
   claim if succeeds {
     tables.read_sets(:migration, sources.migration, sexes) returns sets
       and are_years_of(result.outlook.migration.years, sets, calendar)
+      and result.outlook.migration.is_interpolated == interpolated.has(:migration)
       and every at, set in sets {
         is_migration_in(result.outlook.migration.sets[at], set.rows, result.bands)
       }
@@ -379,15 +402,18 @@ pub fn load(sources: Sources, calendar: Calendar, girl_share: Fraction) -> Input
     band_count: ages.size,
     girl_share,
     fertility: Timeline {
-      years: check_years(:fertility, fertility, calendar),
+      years: check_years(:fertility, fertility, calendar, interpolated.has(:fertility)),
+      is_interpolated: interpolated.has(:fertility),
       sets: fertility_sheets.map(sheet => rates(sheet)),
     },
     survival: Timeline {
-      years: check_years(:survival, survival, calendar),
+      years: check_years(:survival, survival, calendar, interpolated.has(:survival)),
+      is_interpolated: interpolated.has(:survival),
       sets: survival_sheets.map(sheet => fractions(sheet)),
     },
     migration: Timeline {
-      years: check_years(:migration, migration, calendar),
+      years: check_years(:migration, migration, calendar, interpolated.has(:migration)),
+      is_interpolated: interpolated.has(:migration),
       sets: migration_sets,
     },
   }

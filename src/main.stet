@@ -6,7 +6,7 @@ import ./balance { Balanced, Decimals, Tolerance }
 import ./bands { Age, Band, Years }
 import ./encodings
 import ./groups { Grouping }
-import ./inputs { Inputs, Sources }
+import ./inputs { Changing, Inputs, Sources }
 import ./numbers { Fraction, People, Ratio }
 import ./projection { Period, Stopped }
 import ./report { Style }
@@ -19,18 +19,19 @@ type ToleranceOption = F64 where 0.0 <= it <= 1e12, "has to be from 0 to a trill
 
 // Projects a population by age and sex. Migrants arrive and leave at the end of each step.
 data Options {
-  population: cli.File,        // CSV of age,female,male: today's population
-  fertility: cli.File,         // CSV of age,annual_rate: births per woman per year, from 0 to 1
-  survival: cli.File,          // CSV of age,female,male: who survives a step, with a newborn row
-  migration: cli.File,         // CSV of age,female,male: arrivals minus departures in a step
-  girl_share: ShareOption,     // the share of babies who are girls, such as 0.488
-  step: Years,                 // the length of a period, and the width of a band
-  periods: PeriodCount,        // how many steps to take
+  population: cli.File,  // CSV of age,female,male: today's population
+  fertility: cli.File,  // CSV of age,annual_rate: births per woman per year, from 0 to 1
+  survival: cli.File,  // CSV of age,female,male: who survives a step, with a newborn row
+  migration: cli.File,  // CSV of age,female,male: arrivals minus departures in a step
+  girl_share: ShareOption,  // the share of babies who are girls, such as 0.488
+  step: Years,  // the length of a period, and the width of a band
+  periods: PeriodCount,  // how many steps to take
   tolerance: ToleranceOption,  // how far a period's printed totals may be from adding up
-  decimals: Decimals?,         // decimal places to print, if not the fewest that suit the tolerance
-  start_year: Int = 0,         // the year of today's population
-  split_at: List<Age>,         // show wider age groups, with one starting at each AGE
-  csv: Section?,               // print just this table, as CSV
+  decimals: Decimals?,  // decimal places to print, if not the fewest that suit the tolerance
+  start_year: Int = 0,  // the year of today's population
+  interpolate: List<Changing>,  // change this table in a straight line between its years
+  split_at: List<Age>,  // show wider age groups, with one starting at each AGE
+  csv: Section?,  // print just this table, as CSV
 }
 
 Options is cli.Cli {
@@ -38,6 +39,7 @@ Options is cli.Cli {
   step as "--step YEARS",
   tolerance as "--tolerance PEOPLE",
   start_year as "--start-year YEAR",
+  interpolate as "--interpolate TABLE",
   split_at as "--split-at AGE",
   csv as "--csv"
 }
@@ -68,7 +70,7 @@ spec fn was_read(file: cli.File, text: Str) -> Bool {
 
 fn load(options: Options) -> Inputs {
   // Each table comes from the file that its own option names.
-  claim before inputs.load(sources, calendar, girl_share) {
+  claim before inputs.load(sources, calendar, girl_share, interpolated) {
     was_read(options.population, sources.population)
       and was_read(options.fertility, sources.fertility)
       and was_read(options.survival, sources.survival)
@@ -76,6 +78,7 @@ fn load(options: Options) -> Inputs {
       and calendar.start_year == options.start_year
       and calendar.step == options.step
       and Ratio.from_float(options.girl_share, :half_even) == girl_share
+      and interpolated == options.interpolate
   }
 
   sources = Sources {
@@ -87,7 +90,7 @@ fn load(options: Options) -> Inputs {
 
   girl_share = Ratio.from_float(options.girl_share, :half_even) else panic("it's from 0 to 1")
   calendar = Calendar { start_year: options.start_year, step: options.step }
-  inputs.load(sources, calendar, girl_share) catch e {
+  inputs.load(sources, calendar, girl_share, options.interpolate) catch e {
     file = match e.kind {
       :population => options.population.text()
       :fertility => options.fertility.text()

@@ -286,7 +286,8 @@ test "a change can't fall inside a step, even one that isn't projected" with sce
     expect sixty_years("--csv totals") == failure(
       2,
       "migration table m.csv, from_year {year}: "
-        + "that isn't a whole number of 20-year steps from the start year, 2025",
+        + "that isn't a whole number of 20-year steps from the start year, 2025, "
+        + "so it needs --interpolate migration",
     )
   })
 }
@@ -294,7 +295,7 @@ test "a change can't fall inside a step, even one that isn't projected" with sce
 test "a table has to have figures by the start year" with scenarios {
   with_hamlet(["0", "0.05", "0"], () => {
     write_fertility([(2045, "0.05"), (2065, "0.04")])
-    expect sixty_years("") == failure(
+    expect sixty_years(each("", "--interpolate fertility")) == failure(
       2,
       "fertility table f.csv, from_year 2045: "
         + "the earliest year has to be the start year, 2025, or before it",
@@ -320,7 +321,7 @@ test "a set that no period uses has to be whole, and is named by its year" with 
 test "a bad cell in any set is named by its line" with scenarios {
   with_hamlet(["0", "0.05", "0"], () => {
     write_fertility([(2025, "0.05"), (2225, "1.5")])
-    expect sixty_years("--periods 2")
+    expect sixty_years("--periods 2 {each("", "--interpolate fertility")}")
       == failure(2, "fertility table f.csv, line 6: annual_rate is \"1.5\", {above_one}")
     write_file("f.csv", "from_year,age,annual_rate\n2025,0-19,0\n,20-39,0\n2025,40+,0\n")
     expect sixty_years("") == failure(
@@ -342,6 +343,43 @@ test "migration's limit of a trillion is on each set" with scenarios {
   })
 }
 
+test "only the table that's named is interpolated" with scenarios {
+  with_hamlet(["0", "0.05", "0"], () => {
+    write_fertility([(2025, "0.05"), (2065, "0.1")])
+    write_file("s.csv", improving_survival)
+    expected = """
+      year,age,female,male,total
+      2025,0 to 19,100,100,200
+      2025,20 to 39,80,80,160
+      2025,40+,60,40,100
+      2045,0 to 19,40,36,76
+      2045,20 to 39,110,90,200
+      2045,40+,102,84,186
+      2065,0 to 19,36,34,70
+      2065,20 to 39,50,26,76
+      2065,40+,166,123,288
+      2085,0 to 19,43,43,86
+      2085,20 to 39,46,24,70
+      2085,40+,166,97,264
+
+      """
+    expect sixty_years("--interpolate survival --csv ages") == CommandResult { stdout: expected }
+  })
+}
+
+test "interpolating a table with one set or no years changes no figure" with scenarios {
+  with_hamlet(["0", "0.05", "0"], () => {
+    all_three = "--interpolate fertility --interpolate survival --interpolate migration"
+    unchanged = sixty_years("")
+    expect unchanged.exit_code == 0 and sixty_years("{all_three} {all_three}") == unchanged
+    write_fertility([(2005, "0.05")])
+    expect sixty_years("") == unchanged and sixty_years(all_three) == unchanged
+    write_fertility([(2020, "0.05")])
+    expect sixty_years(all_three) == unchanged
+    expect sixty_years("--interpolate survival --interpolate migration").exit_code == 2
+  })
+}
+
 test "options are checked" with scenarios {
   (name, value) = each(
     ("--girl-share", "48.8"),
@@ -351,6 +389,7 @@ test "options are checked" with scenarios {
     ("--tolerance", "-1"),
     ("--tolerance", "1e13"),
     ("--decimals", "7"),
+    ("--interpolate", "population"),
   )
   with_village(() => {
     refused = cohort("{name} {value}")

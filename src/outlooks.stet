@@ -2,7 +2,7 @@
 import ./bands { Years }
 import ./cohorts { Schedule }
 import ./numbers { Fraction, People, Rate, max_people }
-import ./timelines { Calendar, Timeline }
+import ./timelines { Blend, Calendar, Timeline, is_blend_for, on_line }
 
 // One period's figures. Each list in this module has an item for each band, youngest first.
 pub data Assumptions {
@@ -47,6 +47,112 @@ pub spec fn is_countable(outlook: Outlook) -> Bool {
   every set in outlook.migration.sets { are_countable(set.female, set.male) }
 }
 
+spec fn is_blended(figure: Fraction, a: Fraction, b: Fraction, blend: Blend) -> Bool {
+  figure.units == on_line(a.units, b.units, blend.elapsed, blend.span)
+    and min(a, b) <= figure <= max(a, b)
+}
+
+spec fn are_fractions_blended(
+  figures: [Fraction],
+  a: [Fraction],
+  b: [Fraction],
+  blend: Blend,
+) -> Bool {
+  figures.size == a.size
+    and figures.size == b.size
+    and every band, figure in figures { is_blended(figure, a[band], b[band], blend) }
+}
+
+spec fn are_people_blended(figures: [People], a: [People], b: [People], blend: Blend) -> Bool {
+  figures.size == a.size and figures.size == b.size and every band, figure in figures {
+    figure.units == on_line(a[band].units, b[band].units, blend.elapsed, blend.span)
+      and min(a[band], b[band]) <= figure <= max(a[band], b[band])
+  }
+}
+
+fn blend_fractions(blend: Blend, a: [Fraction], b: [Fraction]) -> List<Fraction> {
+  require a.size == b.size
+  claim are_fractions_blended(result, a, b, blend)
+
+  List.filled_by(a.size, band => blend.fraction(a[band], b[band]))
+}
+
+fn blend_people(blend: Blend, a: [People], b: [People]) -> List<People> {
+  require a.size == b.size
+  claim are_people_blended(result, a, b, blend)
+
+  List.filled_by(a.size, band => blend.people(a[band], b[band]))
+}
+
+// Each figure comes from those for its own band and sex, in the sets that apply in `year`.
+spec fn is_fertility_for(rates: [Rate], given: Timeline<List<Rate>>, year: Int) -> Bool {
+  any blend: Blend {
+    is_blend_for(blend, given.years, given.is_interpolated, year)
+      and are_fractions_blended(rates, given.sets[blend.earlier], given.sets[blend.later], blend)
+  }
+}
+
+spec fn is_survival_for(
+  female: Schedule,
+  male: Schedule,
+  given: Timeline<Survival>,
+  year: Int,
+) -> Bool {
+  any blend: Blend {
+    is_blend_for(blend, given.years, given.is_interpolated, year) and {
+      (a, b) = (given.sets[blend.earlier], given.sets[blend.later])
+      is_blended(female.newborn_survival, a.newborn_female, b.newborn_female, blend)
+        and is_blended(male.newborn_survival, a.newborn_male, b.newborn_male, blend)
+        and are_fractions_blended(female.survival, a.female, b.female, blend)
+        and are_fractions_blended(male.survival, a.male, b.male, blend)
+    }
+  }
+}
+
+spec fn is_migration_for(
+  female: [People],
+  male: [People],
+  given: Timeline<Migration>,
+  year: Int,
+) -> Bool {
+  any blend: Blend {
+    is_blend_for(blend, given.years, given.is_interpolated, year) and {
+      (a, b) = (given.sets[blend.earlier], given.sets[blend.later])
+      are_people_blended(female, a.female, b.female, blend)
+        and are_people_blended(male, a.male, b.male, blend)
+    }
+  }
+}
+
+fn fertility_in(given: Timeline<List<Rate>>, year: i128) -> List<Rate> {
+  blend = given.blend(year)
+  a = given.sets[blend.earlier]
+  b = given.sets[blend.later]
+  List.filled_by(a.size, band => Rate(blend.fraction(a[band], b[band])))
+}
+
+fn survival_in(given: Timeline<Survival>, year: i128) -> Survival {
+  blend = given.blend(year)
+  a = given.sets[blend.earlier]
+  b = given.sets[blend.later]
+  Survival {
+    newborn_female: blend.fraction(a.newborn_female, b.newborn_female),
+    female: blend_fractions(blend, a.female, b.female),
+    newborn_male: blend.fraction(a.newborn_male, b.newborn_male),
+    male: blend_fractions(blend, a.male, b.male),
+  }
+}
+
+fn migration_in(given: Timeline<Migration>, year: i128) -> Migration {
+  blend = given.blend(year)
+  a = given.sets[blend.earlier]
+  b = given.sets[blend.later]
+  Migration {
+    female: blend_people(blend, a.female, b.female),
+    male: blend_people(blend, a.male, b.male),
+  }
+}
+
 // The figures for the period that starts once `done` periods have passed.
 pub fn Outlook.assumptions(self, done: Int) -> Assumptions {
   require done >= 0
@@ -58,12 +164,18 @@ pub fn Outlook.assumptions(self, done: Int) -> Assumptions {
     are_countable(result.female.migration, result.male.migration)
   }
 
+  // They're the ones that the tables give for the period's first year.
+  spec first_year = @calendar.start_year + done * @calendar.step
+  claim is_fertility_for(result.birth_rates, @fertility, first_year)
+  claim is_survival_for(result.female, result.male, @survival, first_year)
+  claim is_migration_for(result.female.migration, result.male.migration, @migration, first_year)
+
   year = @calendar.year(done)
-  survival = @survival.sets[@survival.latest(year)]
-  migration = @migration.sets[@migration.latest(year)]
+  survival = survival_in(@survival, year)
+  migration = migration_in(@migration, year)
   Assumptions {
     step: @calendar.step,
-    birth_rates: @fertility.sets[@fertility.latest(year)],
+    birth_rates: fertility_in(@fertility, year),
     girl_share: @girl_share,
     female: Schedule {
       newborn_survival: survival.newborn_female,
