@@ -9,10 +9,10 @@ import ./groups { Grouping }
 import ./inputs { Changing, Inputs, Sources }
 import ./numbers { Fraction, People, Ratio }
 import ./projection { Period, Stopped }
-import ./report { Style }
+import ./report { Style, plain }
 import ./timelines { Calendar }
 
-type Section = ages | totals
+type Section = ages | totals | assumptions
 type PeriodCount = Int where it >= 1
 type ShareOption = F64 where 0.0 <= it <= 1.0, "has to be from 0 to 1"
 type ToleranceOption = F64 where 0.0 <= it <= 1e12, "has to be from 0 to a trillion"
@@ -110,8 +110,6 @@ fn stopped_in(period: Int, calendar: Calendar, why: Str) -> Failure {
   :run_stopped("stopped in period {period} ({years}): {why}")
 }
 
-fn plain(people: People) -> Text { people.text().without_trailing_zeros() }
-
 fn explain(stopped: Stopped, layout: [Band]) -> Text {
   match stopped.reason {
     :negative(sex, shortfall) => {
@@ -198,6 +196,20 @@ fn run(options: Options) {
     }
   }
 
+  // The figures that are laid out are the ones that each period was projected from, for every band.
+  claim before report.assumptions_table(shown, layout, years) {
+    any inputs.load(_, _, _) returned given {
+      layout == given.bands
+        and years == given.outlook.calendar
+        and every done, figures in shown { figures == given.outlook.assumptions(done) }
+    }
+      and any projection.project(start, _, _) returned periods {
+        shown.size == periods.size and every done, period in periods {
+          projection.follows(projection.after(start, periods, done), shown[done], period)
+        }
+      }
+  }
+
   // Nothing is printed, even as CSV of the ages alone, until every period has passed its check.
   claim before io.with_stdout(_) { check_balances returned _ }
   claim never uses Stdout except [io.with_stdout]
@@ -255,6 +267,10 @@ fn run(options: Options) {
   sections = shown.map(section => match section {
     :ages => report.ages_table(populations, grouping.ages, calendar, style)
     :totals => report.totals_table(totals, calendar, style)
+    :assumptions => {
+      used = List.filled_by(periods.size, done => given.outlook.assumptions(done))
+      report.assumptions_table(used, given.bands, calendar)
+    }
   })
 
   io.with_stdout(add => add(sections.join("\n"))) catch e {

@@ -380,6 +380,65 @@ test "interpolating a table with one set or no years changes no figure" with sce
   })
 }
 
+test "the assumptions are shown in full, for every band" with scenarios {
+  with_hamlet(["0", "0.05", "0"], () => {
+    write_fertility([(2015, "0.06"), (2075, "0.04")])
+    write_file("s.csv", improving_survival)
+    write_migration([(2025, "0,0"), (2085, "10,-10")])
+    expected = """
+      period,from,to,age,annual_rate,female_survival,male_survival,female_migration,male_migration
+      1,2025,2045,newborn,,0.9,0.8,,
+      1,2025,2045,0 to 19,0,1,1,0,0
+      1,2025,2045,20 to 39,0.056666666666,0.9,0.8,0,0
+      1,2025,2045,40+,0,0.5,0.5,0,0
+      2,2045,2065,newborn,,0.9,0.8,,
+      2,2045,2065,0 to 19,0,1,1,0,0
+      2,2045,2065,20 to 39,0.05,0.9,0.8,3.333333,-3.333333
+      2,2045,2065,40+,0,0.5,0.5,0,0
+      3,2065,2085,newborn,,1,1,,
+      3,2065,2085,0 to 19,0,1,1,0,0
+      3,2065,2085,20 to 39,0.043333333333,1,0.9,6.666666,-6.666666
+      3,2065,2085,40+,0,0.7,0.6,0,0
+      4,2085,2105,newborn,,1,1,,
+      4,2085,2105,0 to 19,0,1,1,0,0
+      4,2085,2105,20 to 39,0.04,1,0.9,10,-10
+      4,2085,2105,40+,0,0.7,0.6,0,0
+
+      """
+    options = "--periods 4 --split-at 40 --interpolate fertility --interpolate migration"
+    expect sixty_years("{options} {each("", "--decimals 3")} --csv assumptions")
+      == CommandResult { stdout: expected }
+  })
+}
+
+test "the smallest and largest assumptions have no exponent, and a zero has no sign"
+    with scenarios {
+  with_hamlet(["0", "1e-12", "0"], () => {
+    write_migration([(2025, "1e11,-1e-9")])
+    expect hamlet("assumptions").stdout
+      .contains("\n1,2025,2045,20 to 39,0.000000000001,0.9,0.8,100000000000,0\n")
+  })
+}
+
+test "the assumptions aren't shown if a group would go negative" with scenarios {
+  with_hamlet(["0", "0.05", "0"], () => {
+    write_migration([(2025, "10,-10"), (2065, "10,-100")])
+    expect sixty_years("--interpolate migration --csv assumptions") == failure(
+      1,
+      "stopped in period 2 (years 2045 to 2065): "
+        + "males aged 20 to 39 would number -10, as more leave than are there",
+    )
+  })
+}
+
+test "a run fails in the same way when it's asked for the assumptions" with scenarios {
+  options = each("--decimals 0", "--split-at 65", "--step 5", "--periods {Int.max_value()}")
+  with_village(() => {
+    refused = cohort("{options} --csv assumptions")
+    expect refused.exit_code != 0 and refused.stdout == "" and refused == cohort(options)
+  })
+}
+
 test "options are checked" with scenarios {
   (name, value) = each(
     ("--girl-share", "48.8"),

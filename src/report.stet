@@ -4,6 +4,7 @@ import unicode
 import ./balance { Balanced, Decimals }
 import ./bands { Band }
 import ./numbers { People }
+import ./outlooks { Assumptions }
 import ./projection { Population }
 import ./timelines { Calendar }
 
@@ -16,11 +17,15 @@ pub fn Style.number(self, people: People) -> Text {
   if @is_csv { digits } else { digits.with_commas() }
 }
 
-fn Style.render(self, rows: [List<Text>]) -> Text {
-  if not @is_csv {
-    return unicode.format_table(rows, List.filled(rows[0].size, unicode.Align.right))
-  }
+// Every digit of a number, with no exponent or trailing zeros.
+pub fn plain<D: Decimal>(number: D) -> Text { number.text().without_trailing_zeros() }
 
+fn Style.render(self, rows: [List<Text>]) -> Text {
+  if @is_csv { return as_csv(rows) }
+  unicode.format_table(rows, List.filled(rows[0].size, unicode.Align.right))
+}
+
+fn as_csv(rows: [List<Text>]) -> Text {
   var writer = csv.Writer.for_programs(',', line_ending: :lf)
   for row in rows { writer.write_row(row) }
   writer.take_text()
@@ -73,4 +78,36 @@ pub fn ages_table(
   }
 
   style.render(rows)
+}
+
+// `used` has each period's figures, which are always written in full, as CSV.
+pub fn assumptions_table(used: [Assumptions], layout: [Band], calendar: Calendar) -> Text {
+  var rows: List<List<Text>> = [
+    [
+      "period", "from", "to", "age", "annual_rate", "female_survival", "male_survival",
+      "female_migration", "male_migration",
+    ],
+  ]
+
+  for done, figures in used {
+    (period, from, to) = ("{done + 1}", "{calendar.year(done)}", "{calendar.year(done + 1)}")
+    girls = plain(figures.female.newborn_survival)
+    boys = plain(figures.male.newborn_survival)
+    rows.push([period, from, to, "newborn", "", girls, boys, "", ""])
+    for at, band in layout {
+      rows.push([
+        period,
+        from,
+        to,
+        band.label(),
+        plain(figures.birth_rates[at]),
+        plain(figures.female.survival[at]),
+        plain(figures.male.survival[at]),
+        plain(figures.female.migration[at]),
+        plain(figures.male.migration[at]),
+      ])
+    }
+  }
+
+  as_csv(rows)
 }
