@@ -1,7 +1,9 @@
 // These tests run the real main on a simulated machine.
 import decimal
 import server/scenarios { CommandResult, run_command, start_command, write_file }
+import ./changes { Dates, Future }
 import ./county { County }
+import ./outlooks { Assumptions }
 import ./projection { Population }
 import ./saving { Format, saved }
 import ./steady
@@ -540,6 +542,58 @@ test "prints what a plain model does" (place: County, seed: u64, splits: u16, pl
     // The text has the same words as the CSV, but for the commas in its numbers.
     expect cohort(options).stdout.replace(",", "").words().list()
       == (ages + totals).replace(",", " ").words().list()
+  })
+}
+
+fn in_full(units: Int, places: Int) -> Text {
+  var text = decimal.text(units, places)
+  while text.ends_with("0") { _ = text.pop() }
+  text.trim_suffix(".")
+}
+
+fn model_assumptions(place: County, done: Int, used: Assumptions) -> Text {
+  year = 2030 + done * place.step
+  labels = "{done + 1},{year},{year + place.step}"
+  sexes = [used.female, used.male]
+  newborn = sexes.map(sex => in_full(sex.newborn_survival.units, 12))
+  var text = "{labels},newborn,,{newborn.join(",")},,\n"
+  for band, rate in used.birth_rates {
+    figures = [in_full(rate.units, 12)]
+      + sexes.map(sex => in_full(sex.survival[band].units, 12))
+      + sexes.map(sex => in_full(sex.migration[band].units, 6))
+    text.add("{labels},{place.label(band, band + 1)},{figures.join(",")}\n")
+  }
+
+  text
+}
+
+// The model does what a planner had to do by hand: a run of one step for each period's figures.
+test "changing figures give what a run for each period does" (
+  place: County,
+  dates: [Dates?; 3],
+  seed: u64,
+) with scenarios {
+  future = Future.new(place, dates, seed)
+  options = "{future.options()} --periods 4 --tolerance 0"
+  with_tables(future.sources(seed), () => {
+    var periods = List<Period>(), assumed = ""
+    for done in 0..4 {
+      used = future.assumptions(changes.start_year + done * place.step)
+      start = periods.last()?.population else place.start()
+      next = projection.project(start, steady.outlook(used), 1) catch stopped {
+        expect cohort("{options} --csv assumptions")
+          == failure(1, model_stop(place, Stopped { ..stopped, period: done + 1 }))
+        return
+      }
+
+      periods.append(next)
+      assumed.add(model_assumptions(place, done, used))
+    }
+
+    edges = List.filled_by(place.ages.size + 1, band => band)
+    expect cohort("{options} --csv assumptions").stdout.cut('\n').1 == assumed
+    expect cohort("{options} --csv ages").stdout == model_ages(place, periods, edges, 6)
+    expect cohort("{options} --csv totals").stdout == model_totals(periods, place.step, 6)
   })
 }
 
