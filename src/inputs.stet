@@ -177,16 +177,19 @@ spec fn is_good_population(rows: [Row], layout: [Band]) -> Bool {
 }
 
 spec fn is_good_fertility(rows: [Row], layout: [Band]) -> Bool {
+  opaque
   has_bands(rows, layout) and every row in rows { is_rate(row, 0) }
 }
 
 spec fn is_good_survival(rows: [Row], layout: [Band]) -> Bool {
+  opaque
   has_bands(banded(rows), layout)
     and rows.count(row => is_newborn(row)) == 1
     and every row in rows { is_fraction(row, 0) and is_fraction(row, 1) }
 }
 
 spec fn is_good_migration(rows: [Row], layout: [Band]) -> Bool {
+  opaque
   has_bands(rows, layout) and is_countable(rows)
 }
 
@@ -204,6 +207,7 @@ spec fn is_fertility_in(rates: [Rate], rows: [Row], layout: [Band]) -> Bool {
 }
 
 spec fn is_survival_in(survival: Survival, rows: [Row], layout: [Band]) -> Bool {
+  opaque
   ratio_in(rows.first_where(row => is_newborn(row)), 0) == survival.newborn_female
     and ratio_in(rows.first_where(row => is_newborn(row)), 1) == survival.newborn_male
     and survival.female.size == layout.size
@@ -214,34 +218,103 @@ spec fn is_survival_in(survival: Survival, rows: [Row], layout: [Band]) -> Bool 
 }
 
 spec fn is_migration_in(migration: Migration, rows: [Row], layout: [Band]) -> Bool {
+  opaque
   migration.female.size == layout.size and every at, band in layout {
     people_in(row_for(rows, band), 0) == migration.female[at]
       and people_in(row_for(rows, band), 1) == migration.male[at]
   }
 }
 
+spec fn has_rates(sheet: Table) -> Bool {
+  opaque
+  every row in sheet.rows { is_rate(row, 0) }
+}
+
+spec fn are_rates_in(birth_rates: [Rate], sheet: Table) -> Bool {
+  birth_rates.size == sheet.rows.size
+    and every at, row in sheet.rows { ratio_in(row, 0) == birth_rates[at] }
+}
+
+fn arrange_fertility(set: RowSet, layout: [Band], step: Years) -> Table {
+  require layout.size > 0
+  proved require bands.is_laid_out(layout, step)
+  claim succeeds == has_bands(set.rows, layout)
+  claim if succeeds { is_arranged(result, set.rows, layout) }
+  claim if succeeds { is_good_fertility(set.rows, layout) == has_rates(result) }
+
+  arrange_to_match(:fertility, set.year, set.rows, layout, step)
+}
+
 fn rates(fertility: Table) -> List<Rate> {
-  claim succeeds == every row in fertility.rows { is_rate(row, 0) }
-  claim if succeeds {
-    result.size == fertility.rows.size
-      and every at, row in fertility.rows { ratio_in(row, 0) == result[at] }
-  }
+  claim succeeds == has_rates(fertility)
+  claim if succeeds { are_rates_in(result, fertility) }
 
   fertility.rows.map(row => row.figures[0].rate())
 }
 
 data SurvivalSheet { newborn: Row, banded: Table }
 
+spec fn is_arranged_survival(sheet: SurvivalSheet, rows: [Row], layout: [Band]) -> Bool {
+  opaque
+  is_arranged(sheet.banded, banded(rows), layout)
+    and rows.count(row => is_newborn(row)) == 1
+    and rows.first_where(row => is_newborn(row)) == sheet.newborn
+}
+
+spec fn has_fractions(sheet: SurvivalSheet) -> Bool {
+  opaque
+  is_fraction(sheet.newborn, 0)
+    and is_fraction(sheet.newborn, 1)
+    and every row in sheet.banded.rows { is_fraction(row, 0) and is_fraction(row, 1) }
+}
+
+spec fn are_fractions_in(survival: Survival, sheet: SurvivalSheet) -> Bool {
+  opaque
+  ratio_in(sheet.newborn, 0) == survival.newborn_female
+    and ratio_in(sheet.newborn, 1) == survival.newborn_male
+    and survival.female.size == sheet.banded.rows.size
+    and every at, row in sheet.banded.rows {
+      ratio_in(row, 0) == survival.female[at] and ratio_in(row, 1) == survival.male[at]
+    }
+}
+
+proof fn survival_keeps_its_rows(
+  survival: Survival,
+  sheet: SurvivalSheet,
+  rows: [Row],
+  layout: [Band],
+) {
+  about are_fractions_in(survival, sheet), is_arranged_survival(sheet, rows, layout)
+  claim if are_fractions_in(survival, sheet) and is_arranged_survival(sheet, rows, layout) {
+    is_survival_in(survival, rows, layout)
+  }
+}
+
 fn arrange_survival(set: RowSet, layout: [Band], step: Years) -> SurvivalSheet {
   require layout.size > 0
   proved require bands.is_laid_out(layout, step)
+  claim succeeds
+    == (has_bands(banded(set.rows), layout) and set.rows.count(row => is_newborn(row)) == 1)
+  claim if succeeds { is_arranged_survival(result, set.rows, layout) }
+  claim if succeeds { is_good_survival(set.rows, layout) == has_fractions(result) }
 
   banded_rows = set.rows.filter(row => not is_newborn(row))
   sheet = arrange_to_match(:survival, set.year, banded_rows, layout, step)
-  SurvivalSheet { newborn: newborn_row(set.year, set.rows), banded: sheet }
+  newborn = newborn_row(set.year, set.rows)
+
+  // The set's rows are the newborn row and the banded ones.
+  prove every column in 0..2 {
+    (every row in set.rows { is_fraction(row, column) })
+      == (is_fraction(newborn, column) and every row in sheet.rows { is_fraction(row, column) })
+  }
+
+  SurvivalSheet { newborn, banded: sheet }
 }
 
 fn fractions(sheet: SurvivalSheet) -> Survival {
+  claim succeeds == has_fractions(sheet)
+  claim if succeeds { are_fractions_in(result, sheet) }
+
   Survival {
     newborn_female: sheet.newborn.figures[0].fraction(),
     female: sheet.banded.rows.map(row => row.figures[0].fraction()),
@@ -250,7 +323,7 @@ fn fractions(sheet: SurvivalSheet) -> Survival {
   }
 }
 
-fn read_migration(set: RowSet, layout: [Band], step: Years) -> Migration {
+fn migration_of(set: RowSet, layout: [Band], step: Years) -> Migration {
   require layout.size > 0
   proved require bands.is_laid_out(layout, step), every row in set.rows { row.figures.size == 2 }
   claim succeeds == is_good_migration(set.rows, layout)
@@ -266,6 +339,7 @@ fn read_migration(set: RowSet, layout: [Band], step: Years) -> Migration {
 
 // Some set applies from the start, and no change falls inside a step unless it's interpolated.
 spec fn are_well_timed(sets: [RowSet], calendar: Calendar, is_interpolated: Bool) -> Bool {
+  opaque
   start = calendar.start_year
   any set in sets { (set.year else start) <= start } and every set in sets {
     is_interpolated or ((set.year else start) - start) % calendar.step == 0
@@ -274,6 +348,7 @@ spec fn are_well_timed(sets: [RowSet], calendar: Calendar, is_interpolated: Bool
 
 // Each set has its own year, and a table with no years applies from the start.
 spec fn are_years_of(years: [Int], sets: [RowSet], calendar: Calendar) -> Bool {
+  opaque
   years.size == sets.size
     and every at, set in sets { years[at] == (set.year else calendar.start_year) }
 }
@@ -301,7 +376,159 @@ fn check_years(kind: Kind, sets: [RowSet], calendar: Calendar, is_interpolated: 
   years
 }
 
-// All four tables can be read, and each of their sets is good, whether or not a period uses it.
+// A good table can be read, and each of its sets is good, whether or not a period uses it.
+spec fn is_fertility_table(
+  text: Str,
+  layout: [Band],
+  calendar: Calendar,
+  is_interpolated: Bool,
+) -> Bool {
+  opaque
+  tables.read_sets(:fertility, text, ["annual_rate"]) returns sets
+    and every set in sets { is_good_fertility(set.rows, layout) }
+    and are_well_timed(sets, calendar, is_interpolated)
+}
+
+spec fn is_survival_table(
+  text: Str,
+  layout: [Band],
+  calendar: Calendar,
+  is_interpolated: Bool,
+) -> Bool {
+  opaque
+  tables.read_sets(:survival, text, sexes) returns sets
+    and every set in sets { is_good_survival(set.rows, layout) }
+    and are_well_timed(sets, calendar, is_interpolated)
+}
+
+spec fn is_migration_table(
+  text: Str,
+  layout: [Band],
+  calendar: Calendar,
+  is_interpolated: Bool,
+) -> Bool {
+  opaque
+  tables.read_sets(:migration, text, sexes) returns sets
+    and every set in sets { is_good_migration(set.rows, layout) }
+    and are_well_timed(sets, calendar, is_interpolated)
+}
+
+fn read_fertility(
+  text: Str,
+  layout: [Band],
+  calendar: Calendar,
+  is_interpolated: Bool,
+) -> Timeline<Table> {
+  require layout.size > 0
+  proved require bands.is_laid_out(layout, calendar.step)
+  claim if is_fertility_table(text, layout, calendar, is_interpolated) { succeeds }
+  claim if succeeds {
+    is_fertility_table(text, layout, calendar, is_interpolated)
+      == every sheet in result.sets { has_rates(sheet) }
+  }
+
+  claim if succeeds {
+    tables.read_sets(:fertility, text, ["annual_rate"]) returns given
+      and are_years_of(result.years, given, calendar)
+      and result.sets.size == given.size
+      and result.is_interpolated == is_interpolated
+      and every at, set in given { is_arranged(result.sets[at], set.rows, layout) }
+  }
+
+  written = tables.read_sets(:fertility, text, ["annual_rate"])
+  sets = written.map(set => arrange_fertility(set, layout, calendar.step))
+  Timeline {
+    years: check_years(:fertility, written, calendar, is_interpolated),
+    sets,
+    is_interpolated,
+  }
+}
+
+fn all_rates(sheets: Timeline<Table>) -> Timeline<List<Rate>> {
+  claim succeeds == every sheet in sheets.sets { has_rates(sheet) }
+  claim if succeeds {
+    result.years == sheets.years
+      and result.is_interpolated == sheets.is_interpolated
+      and every at, sheet in sheets.sets { are_rates_in(result.sets[at], sheet) }
+  }
+
+  sets = sheets.sets.map(sheet => rates(sheet))
+  Timeline { years: sheets.years, sets, is_interpolated: sheets.is_interpolated }
+}
+
+fn read_survival(
+  text: Str,
+  layout: [Band],
+  calendar: Calendar,
+  is_interpolated: Bool,
+) -> Timeline<SurvivalSheet> {
+  require layout.size > 0
+  proved require bands.is_laid_out(layout, calendar.step)
+  claim if is_survival_table(text, layout, calendar, is_interpolated) { succeeds }
+  claim if succeeds {
+    is_survival_table(text, layout, calendar, is_interpolated)
+      == every sheet in result.sets { has_fractions(sheet) }
+  }
+
+  claim if succeeds {
+    tables.read_sets(:survival, text, sexes) returns given
+      and are_years_of(result.years, given, calendar)
+      and result.sets.size == given.size
+      and result.is_interpolated == is_interpolated
+      and every at, set in given { is_arranged_survival(result.sets[at], set.rows, layout) }
+  }
+
+  written = tables.read_sets(:survival, text, sexes)
+  sets = written.map(set => arrange_survival(set, layout, calendar.step))
+  Timeline {
+    years: check_years(:survival, written, calendar, is_interpolated),
+    sets,
+    is_interpolated,
+  }
+}
+
+fn all_fractions(sheets: Timeline<SurvivalSheet>) -> Timeline<Survival> {
+  claim succeeds == every sheet in sheets.sets { has_fractions(sheet) }
+  claim if succeeds {
+    result.years == sheets.years
+      and result.is_interpolated == sheets.is_interpolated
+      and every at, sheet in sheets.sets { are_fractions_in(result.sets[at], sheet) }
+  }
+
+  sets = sheets.sets.map(sheet => fractions(sheet))
+  Timeline { years: sheets.years, sets, is_interpolated: sheets.is_interpolated }
+}
+
+fn read_migration(
+  text: Str,
+  layout: [Band],
+  calendar: Calendar,
+  is_interpolated: Bool,
+) -> Timeline<Migration> {
+  require layout.size > 0
+  proved require bands.is_laid_out(layout, calendar.step)
+  claim succeeds == is_migration_table(text, layout, calendar, is_interpolated)
+  claim if succeeds {
+    every set in result.sets { outlooks.are_countable(set.female, set.male) }
+  }
+
+  claim if succeeds {
+    tables.read_sets(:migration, text, sexes) returns given
+      and are_years_of(result.years, given, calendar)
+      and result.sets.size == given.size
+      and result.is_interpolated == is_interpolated
+      and every at, set in given { is_migration_in(result.sets[at], set.rows, layout) }
+  }
+
+  written = tables.read_sets(:migration, text, sexes)
+  sets = written.map(set => migration_of(set, layout, calendar.step))
+  Timeline {
+    years: check_years(:migration, written, calendar, is_interpolated),
+    sets,
+    is_interpolated,
+  }
+}
+
 spec fn are_good(
   sources: Sources,
   layout: [Band],
@@ -310,15 +537,9 @@ spec fn are_good(
 ) -> Bool {
   tables.read_rows(:population, sources.population, sexes) returns population
     and is_good_population(population, layout)
-    and tables.read_sets(:fertility, sources.fertility, ["annual_rate"]) returns fertility
-    and every set in fertility { is_good_fertility(set.rows, layout) }
-    and are_well_timed(fertility, calendar, interpolated.has(:fertility))
-    and tables.read_sets(:survival, sources.survival, sexes) returns survival
-    and every set in survival { is_good_survival(set.rows, layout) }
-    and are_well_timed(survival, calendar, interpolated.has(:survival))
-    and tables.read_sets(:migration, sources.migration, sexes) returns migration
-    and every set in migration { is_good_migration(set.rows, layout) }
-    and are_well_timed(migration, calendar, interpolated.has(:migration))
+    and is_fertility_table(sources.fertility, layout, calendar, interpolated.has(:fertility))
+    and is_survival_table(sources.survival, layout, calendar, interpolated.has(:survival))
+    and is_migration_table(sources.migration, layout, calendar, interpolated.has(:migration))
 }
 
 pub fn load(
@@ -385,15 +606,16 @@ pub fn load(
   check_size(:population, none, population)
   ages = population.bands
 
-  fertility = tables.read_sets(:fertility, sources.fertility, ["annual_rate"])
-  fertility_sheets =
-    fertility.map(set => arrange_to_match(:fertility, set.year, set.rows, ages, step))
+  // Tables can only be good with the population's own bands.
+  prove every layout: List<Band> {
+    if bands.is_laid_out(layout, step) and are_good(sources, layout, calendar, interpolated) {
+      layout == ages and are_good(sources, ages, calendar, interpolated)
+    }
+  }
 
-  survival = tables.read_sets(:survival, sources.survival, sexes)
-  survival_sheets = survival.map(set => arrange_survival(set, ages, step))
-
-  migration = tables.read_sets(:migration, sources.migration, sexes)
-  migration_sets = migration.map(set => read_migration(set, ages, step))
+  fertility = read_fertility(sources.fertility, ages, calendar, interpolated.has(:fertility))
+  survival = read_survival(sources.survival, ages, calendar, interpolated.has(:survival))
+  migration = read_migration(sources.migration, ages, calendar, interpolated.has(:migration))
 
   // A fault in any table's bands is reported before a figure that's out of range.
   start = Population { female: headcounts(0, population), male: headcounts(1, population) }
@@ -401,21 +623,9 @@ pub fn load(
     calendar,
     band_count: ages.size,
     girl_share,
-    fertility: Timeline {
-      years: check_years(:fertility, fertility, calendar, interpolated.has(:fertility)),
-      is_interpolated: interpolated.has(:fertility),
-      sets: fertility_sheets.map(sheet => rates(sheet)),
-    },
-    survival: Timeline {
-      years: check_years(:survival, survival, calendar, interpolated.has(:survival)),
-      is_interpolated: interpolated.has(:survival),
-      sets: survival_sheets.map(sheet => fractions(sheet)),
-    },
-    migration: Timeline {
-      years: check_years(:migration, migration, calendar, interpolated.has(:migration)),
-      is_interpolated: interpolated.has(:migration),
-      sets: migration_sets,
-    },
+    fertility: all_rates(fertility),
+    survival: all_fractions(survival),
+    migration,
   }
 
   prove is_countable(population_rows)

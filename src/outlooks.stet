@@ -125,6 +125,8 @@ spec fn is_migration_for(
 }
 
 fn fertility_in(given: Timeline<List<Rate>>, year: i128) -> List<Rate> {
+  proved require every set in given.sets { set.size == given.sets[0].size }
+
   blend = given.blend(year)
   a = given.sets[blend.earlier]
   b = given.sets[blend.later]
@@ -143,14 +145,59 @@ fn survival_in(given: Timeline<Survival>, year: i128) -> Survival {
   }
 }
 
+// Cutting toward zero never adds a migrant, so a blend has at most the weighted average of them.
+proof fn blend_adds_no_movers(figures: [People], a: [People], b: [People], blend: Blend) {
+  require are_people_blended(figures, a, b, blend)
+  claim cohorts.movers(figures) * blend.span
+    <= cohorts.movers(a) * (blend.span - blend.elapsed) + cohorts.movers(b) * blend.elapsed
+
+  if figures.size > 0 {
+    last = figures.size - 1
+    blend_adds_no_movers(figures[..last], a[..last], b[..last], blend)
+    timelines.cutting_adds_nothing(a[last].units, b[last].units, blend.elapsed, blend.span)
+    prove cohorts.movers(figures) == cohorts.movers(figures[..last]) + figures[last].units.abs()
+    prove cohorts.movers(a) == cohorts.movers(a[..last]) + a[last].units.abs()
+    prove cohorts.movers(b) == cohorts.movers(b[..last]) + b[last].units.abs()
+  }
+}
+
+proof fn average_is_within(total: Int, a: Int, b: Int, blend: Blend) {
+  require total * blend.span <= a * (blend.span - blend.elapsed) + b * blend.elapsed
+  claim total <= max(a, b)
+}
+
+proof fn blend_is_countable(blended: Migration, a: Migration, b: Migration, blend: Blend) {
+  require are_people_blended(blended.female, a.female, b.female, blend)
+  require are_people_blended(blended.male, a.male, b.male, blend)
+  claim if are_countable(a.female, a.male) and are_countable(b.female, b.male) {
+    are_countable(blended.female, blended.male)
+  }
+
+  blend_adds_no_movers(blended.female, a.female, b.female, blend)
+  blend_adds_no_movers(blended.male, a.male, b.male, blend)
+  average_is_within(
+    cohorts.movers(blended.female) + cohorts.movers(blended.male),
+    cohorts.movers(a.female) + cohorts.movers(a.male),
+    cohorts.movers(b.female) + cohorts.movers(b.male),
+    blend,
+  )
+}
+
 fn migration_in(given: Timeline<Migration>, year: i128) -> Migration {
+  claim if every set in given.sets { are_countable(set.female, set.male) } {
+    are_countable(result.female, result.male)
+  }
+
   blend = given.blend(year)
   a = given.sets[blend.earlier]
   b = given.sets[blend.later]
-  Migration {
+  blended = Migration {
     female: blend_people(blend, a.female, b.female),
     male: blend_people(blend, a.male, b.male),
   }
+
+  proof blend_is_countable(blended, a, b, blend)
+  blended
 }
 
 // The figures for the period that starts once `done` periods have passed.

@@ -152,6 +152,12 @@ pub spec fn is_countable(start: Population, outlook: Outlook) -> Bool {
   headcount(start) <= max_people.units and outlooks.is_countable(outlook)
 }
 
+// Only departures can make a group negative, and it's never short by more than those who leave.
+spec fn is_from_departures(assumptions: Assumptions, sex: Sex, shortfall: Shortfall) -> Bool {
+  migration = if sex is :female { assumptions.female.migration } else { assumptions.male.migration }
+  shortfall.band < migration.size and migration[shortfall.band] <= shortfall.would_be < 0
+}
+
 fn advance(start: Population, assumptions: Assumptions) -> Period {
   require start.female.size == assumptions.birth_rates.size
   proved require headcount(start) <= max_people.units,
@@ -163,6 +169,7 @@ fn advance(start: Population, assumptions: Assumptions) -> Period {
   }
 
   claim if fails reason { is_true_reason(start, assumptions, reason) }
+  claim if fails :negative(sex, shortfall) { is_from_departures(assumptions, sex, shortfall) }
   claim if succeeds {
     balances_exactly(result.totals)
       and result.totals.start == start.total()
@@ -240,16 +247,8 @@ pub fn project(start: Population, outlook: Outlook, count: Int) -> List<Period> 
     }
   }
 
-  // Only departures can make a group negative, and it's never short by more than those who leave.
   claim if fails Stopped { period, reason: :negative(sex, shortfall) } {
-    assumptions = outlook.assumptions(period - 1)
-    migration = if sex is :female {
-      assumptions.female.migration
-    } else {
-      assumptions.male.migration
-    }
-
-    shortfall.band < migration.size and migration[shortfall.band] <= shortfall.would_be < 0
+    period >= 1 and is_from_departures(outlook.assumptions(period - 1), sex, shortfall)
   }
 
   // Nobody comes back to life, and no more people die than were there or were born.

@@ -34,6 +34,16 @@ pub spec fn on_line(a: Int, b: Int, elapsed: Int, span: Int) -> Int {
   if span > 0 { (a * span + (b - a) * elapsed) / span } else { a }
 }
 
+// Leaving signs aside, a figure is at most the weighted average of the two that it came from.
+pub proof fn cutting_adds_nothing(a: Int, b: Int, elapsed: Int, span: Int) {
+  require 0 <= elapsed < span
+  claim on_line(a, b, elapsed, span).abs() * span <= a.abs() * (span - elapsed) + b.abs() * elapsed
+
+  exact = a * span + (b - a) * elapsed
+  prove on_line(a, b, elapsed, span).abs() * span <= exact.abs()
+  prove exact.abs() <= a.abs() * (span - elapsed) + b.abs() * elapsed
+}
+
 // A year's figures are `elapsed / span` of the way from the set at `earlier` to the one at `later`.
 pub data Blend { earlier: Size, later: Size, elapsed: u64, span: u64 } where elapsed < span
 
@@ -53,6 +63,7 @@ pub spec fn is_blend_for(blend: Blend, years: [Int], is_interpolated: Bool, year
 pub fn Timeline.blend(self, year: i128) -> Blend {
   require @years[0] <= year
   claim is_blend_for(result, @years, @is_interpolated, year)
+  claim result.earlier < @sets.size and result.later < @sets.size
 
   earlier = @latest(year)
   later = earlier + 1
@@ -74,7 +85,14 @@ fn Blend.units(self, a: Int, b: Int) -> Int {
   claim if @elapsed == 0 { result == a }
 
   if @elapsed == 0 { return a }
-  Int((i128(a) * i128(@span - @elapsed) + i128(b) * i128(@elapsed)) / i128(@span))
+  remaining = @span - @elapsed
+  from_a = i128(a) * i128(remaining)
+  from_b = i128(b) * i128(@elapsed)
+
+  // The two weights add up to the span, so the sum fits however far apart the years are.
+  prove Int.min_value() * remaining <= from_a <= Int.max_value() * remaining
+  prove Int.min_value() * @elapsed <= from_b <= Int.max_value() * @elapsed
+  Int((from_a + from_b) / i128(@span))
 }
 
 pub fn Blend.fraction(self, a: Fraction, b: Fraction) -> Fraction {
