@@ -26,7 +26,8 @@ It prints the population by age and sex at the start and after each period, and 
          6  2050  2055   96,505   4,397   7,289        805   94,418          0
 
 The last line of options isn't required. Without `--split-at`, every band is shown. `--csv ages` or
-`--csv totals` prints one of the two tables as CSV, and `--help` lists all the options.
+`--csv totals` prints one of the two tables as CSV, `--csv assumptions` prints the figures that each
+period used, and `--help` lists all the options.
 
 | Exit code | Meaning |
 |-|-|
@@ -60,8 +61,48 @@ per 1,000, written as 0.2, is projected as 200 per 1,000.
 The last line of a file needn't have a line end. So a file that's cut off inside its last number
 can't be told from a good one, and is accepted with the digits that are left.
 
+## Figures that change over the years
+The fertility, survival and migration tables may each have a `from_year` column, on the calendar of
+`--start-year`. Its cells are digits, with an optional minus sign. A table without it applies
+throughout, and the population table ignores it.
+
+- Rows with the same year are a set. They may come in any order, and each table has its own years.
+- Each set has to be a whole, good table, with its own `newborn` row for survival, even if no period
+  uses it.
+- A period uses the latest set whose year is at or before the period's first year. So a table's
+  earliest year has to be the start year or before it.
+- A change can't fall inside a step, so each year has to be a whole number of steps from the start
+  year, unless the table is interpolated.
+
+A table that breaks these rules is refused, with its file and the set's year, or a bad cell's line.
+
+In example/survival_improving.csv, the risk of dying falls by 1% a year. Give it to `--survival` in
+the command above, and the county has 25,512 people aged 65+ in 2055, not 22,682.
+
+### Gradual change
+If you only have figures for a few years, add `--interpolate fertility`, `--interpolate survival` or
+`--interpolate migration`, or several of them. That table's years needn't fit the steps. For a
+period that starts in year Y, between neighboring sets of years A and B with figures a and b, each
+figure is a + (b − a) × (Y − A) / (B − A), and that includes newborns' survival.
+
+a and b are rounded as they're read, to 6 decimal places for migration and 12 for the rest. The
+exact result is then cut toward zero, once, to the same places. From the last set's year on, that
+set holds, so the option changes no figure of a table with one set or no years.
+
+### Showing what was assumed
+`--csv assumptions` prints only the figures that each period used:
+
+    period,from,to,age,annual_rate,female_survival,male_survival,female_migration,male_migration
+    1,2025,2030,newborn,,0.9946,0.9935,,
+    1,2025,2030,0 to 4,0,0.9988,0.9985,40,45
+    …
+
+Each period has its newborn row and then every band, youngest first, whatever `--split-at` says.
+Figures are written in full, whatever `--decimals` says. A run that's refused or stopped fails in
+the same way with this option, and prints no table.
+
 ## What a step assumes
-The same figures are used in every step, in this order:
+A step uses the figures for its first year, in this order:
 1. Each band's survivors move up a band. The oldest band also keeps its own.
 2. A band's births are its rate, times the step's years, times the average of its women at the
    start and its women after 1. `--girl-share` of the babies are girls. Those who survive fill the
@@ -83,10 +124,14 @@ tolerance, which stops the run. Rounding is never carried into the next period.
 ## What's proved, and what's tested
 Proved, for all inputs:
 - **Tables.** The four tables are accepted exactly when each has its columns, a cell for each
-  heading in every row, one row for each band of the layout above (and one for newborns' survival),
-  and figures that are in range and come to a trillion people at most. In that layout every age
-  belongs to one band. Each figure is taken from its own table, band and sex, whatever the order of
-  the rows and columns.
+  heading in every row, years that follow the rules above, and only good sets. A good set has one
+  row for each band of the layout above (and one for newborns' survival), and figures that are in
+  range and come to a trillion people at most. In that layout every age belongs to one band. Each
+  figure is taken from its own table, year, band and sex, whatever the order of the rows and columns.
+- **Changing figures.** Each period is projected from the latest set at or before its first year,
+  or, for just the tables that you interpolate, from the formula above. An interpolated figure is
+  never outside the two that it came from, and interpolated migration stays within a trillion. The
+  rest of this list holds however the figures change.
 - **Birth rates.** Nothing is projected from a rate above 1, and no period has more births than one
   a year for each woman who started it.
 - **Periods.** Every band of both sexes, and the births, deaths and migration, are those that "What
@@ -107,18 +152,19 @@ Proved, for all inputs:
   character dropped or added. It's refused as damaged only if it isn't valid in that encoding.
 - **The command** reads the whole of the file that each table's option names, and projects just
   those tables for the periods that were asked for. It checks every period at your tolerance and
-  decimal places, and hands the groups and the checked totals to the code that prints them. It fails
-  only for one of the reasons above, or if it can't use an option, read a file or write its output.
+  decimal places, and hands the groups, the checked totals or the figures that each period was
+  projected from to the code that prints them. It fails only for one of the reasons above, or if it
+  can't use an option, read a file or write its output.
 
 The proofs stop at the text on either side, so these are only tested:
-- Reading the options, splitting a file into cells, and reading a cell as a band, a number or the
-  word `newborn`. The proofs take those answers as given. Generated tables are written in the
+- Reading the options, splitting a file into cells, and reading a cell as a band, a number, a year
+  or the word `newborn`. The proofs take those answers as given. Generated tables are written in the
   allowed ways and read back, and damaged ones are tried too.
 - Which sign or letter each of Windows-1252's bytes from 0x80 to 0x9F stands for. Every byte is
   tried, and generated tables have to give the same output or message in each encoding.
 - Printing: the labels, years, digits, columns and the sum of the two sexes, and turning each
   failure, with its period and group, into a message and an exit code. The whole output is compared
-  with a plain model on generated counties.
+  with a plain model on generated counties, with steady and with changing figures.
 - That reading, grouping, checking the tolerance and printing don't panic. Their sums and indexes
   are checked at run time, and are tested on the largest totals.
 

@@ -11,7 +11,7 @@ import ./timelines { Calendar, Timeline }
 pub data Sources { population: Text, fertility: Text, survival: Text, migration: Text }
 
 // The tables whose figures can change over the years.
-pub type Changing = fertility | survival | migration
+pub type Varying = fertility | survival | migration
 
 pub data Inputs { bands: List<Band>, start: Population, outlook: Outlook }
   where start.female.size == bands.size, outlook.band_count == bands.size
@@ -533,7 +533,7 @@ spec fn are_good(
   sources: Sources,
   layout: [Band],
   calendar: Calendar,
-  interpolated: [Changing],
+  interpolated: [Varying],
 ) -> Bool {
   tables.read_rows(:population, sources.population, sexes) returns population
     and is_good_population(population, layout)
@@ -546,7 +546,7 @@ pub fn load(
   sources: Sources,
   calendar: Calendar,
   girl_share: Fraction,
-  interpolated: [Changing] = [],
+  interpolated: [Varying] = [],
 ) -> Inputs {
   claim if succeeds {
     bands.is_laid_out(result.bands, calendar.step) and bands.covers_each_age_once(result.bands)

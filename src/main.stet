@@ -6,7 +6,7 @@ import ./balance { Balanced, Decimals, Tolerance }
 import ./bands { Age, Band, Years }
 import ./encodings
 import ./groups { Grouping }
-import ./inputs { Changing, Inputs, Sources }
+import ./inputs { Inputs, Sources, Varying }
 import ./numbers { Fraction, People, Ratio }
 import ./projection { Period, Stopped }
 import ./report { Style, plain }
@@ -18,20 +18,31 @@ type ShareOption = F64 where 0.0 <= it <= 1.0, "has to be from 0 to 1"
 type ToleranceOption = F64 where 0.0 <= it <= 1e12, "has to be from 0 to a trillion"
 
 // Projects a population by age and sex. Migrants arrive and leave at the end of each step.
+//
+// The fertility, survival and migration tables may each have a from_year column. Rows with the same
+// year are a set, which has to be a whole table. A period uses the latest set at or before its
+// first year, so a table's earliest year has to be --start-year or before it. Each year has to be a
+// whole number of steps from --start-year, unless its table is interpolated.
+//
+// With --interpolate, a period's figures lie on the straight line between the sets on either side
+// of its first year, cut toward zero to 6 places for migration and 12 for the rest. From the last
+// set's year on, that set holds.
+//
+// --csv assumptions prints the figures that each period used, in full and for every band.
 data Options {
-  population: cli.File,  // CSV of age,female,male: today's population
-  fertility: cli.File,  // CSV of age,annual_rate: births per woman per year, from 0 to 1
-  survival: cli.File,  // CSV of age,female,male: who survives a step, with a newborn row
-  migration: cli.File,  // CSV of age,female,male: arrivals minus departures in a step
-  girl_share: ShareOption,  // the share of babies who are girls, such as 0.488
-  step: Years,  // the length of a period, and the width of a band
-  periods: PeriodCount,  // how many steps to take
+  population: cli.File,        // CSV of age,female,male: today's population
+  fertility: cli.File,         // CSV of age,annual_rate: births per woman per year, from 0 to 1
+  survival: cli.File,          // CSV of age,female,male: who survives a step, with a newborn row
+  migration: cli.File,         // CSV of age,female,male: arrivals minus departures in a step
+  girl_share: ShareOption,     // the share of babies who are girls, such as 0.488
+  step: Years,                 // the length of a period, and the width of a band
+  periods: PeriodCount,        // how many steps to take
   tolerance: ToleranceOption,  // how far a period's printed totals may be from adding up
-  decimals: Decimals?,  // decimal places to print, if not the fewest that suit the tolerance
-  start_year: Int = 0,  // the year of today's population
-  interpolate: List<Changing>,  // change this table in a straight line between its years
-  split_at: List<Age>,  // show wider age groups, with one starting at each AGE
-  csv: Section?,  // print just this table, as CSV
+  decimals: Decimals?,         // decimal places to print, if not the fewest that suit the tolerance
+  start_year: Int = 0,         // the year of today's population
+  interpolate: List<Varying>,  // change this table in a straight line between its years
+  split_at: List<Age>,         // show wider age groups, with one starting at each AGE
+  csv: Section?,               // print just this table, as CSV
 }
 
 Options is cli.Cli {

@@ -37,6 +37,9 @@ expect_exit 0 county --population excel.csv
 expect_text out '94,418'
 cmp out plain
 
+expect_exit 0 county --survival "$example/survival_improving.csv" --split-at 65
+expect_text out '25,512'
+
 sed 's/,0.096$/,96/' "$example/fertility.csv" > thousands.csv
 expect_exit 2 county --fertility thousands.csv
 expect_text err 'fertility table thousands.csv, line 7: annual_rate is "96"'
@@ -56,3 +59,6 @@ fi
 
 expect_exit 0 "$PROGRAM" --help
 expect_text out usage
+expect_text out from_year
+expect_text out '--interpolate TABLE'
+expect_text out '--csv assumptions'
