@@ -118,3 +118,10 @@ test "a damaged table is refused or projected, without a panic" (kind: Kind, at:
   loaded = load(sources, in_steps_of(20), 0.4) catch _ { return }
   _ = projection.project(loaded.start, loaded.outlook, 3) catch _ { return }
 }
+
+test "a fault in any table's bands is reported before a figure that's out of range" {
+  var sources = edited(:migration, text => text.replace("20-39", "21-39"))
+  sources.fertility = sources.fertility.replace("0.05", "50")
+  sources.survival = sources.survival.replace("0.5", "50")
+  expect load(sources, in_steps_of(20), 0.4) fails TableError { kind: :migration, .. }
+}

@@ -36,3 +36,17 @@ awk -F, '
     if (people[$3] - $8 < -51 || people[$3] - $8 > 51) { print "not its bands: " $0; exit 1 }
     previous_end = $8
   }' ages.csv totals.csv
+
+# A set for every third year, latest first. In year Y, Y women arrive in each band.
+awk 'BEGIN {
+  print "from_year,age,female,male"
+  for (year = 2001; year >= 0; year -= 3)
+    for (age = 0; age <= 100; age++) print year "," (age < 100 ? age : "100+") "," year ",0"
+}' > migration.csv
+
+world --interpolate migration --csv assumptions > assumptions.csv
+test "$(wc -l < assumptions.csv)" -eq $((102 * 2000 + 1))
+awk -F, 'NR > 1 && $4 != "newborn" && $8 != $2 { print "off the line: " $0; exit 1 }' assumptions.csv
+
+world --interpolate migration --csv totals > totals.csv
+awk -F, 'NR > 1 && $7 != 101 * $2 { print "not as assumed: " $0; exit 1 }' totals.csv
