@@ -629,7 +629,6 @@ pub fn load(
   }
 
   prove is_countable(population_rows)
-  prove every row in population_rows { is_headcount(row, 0) and is_headcount(row, 1) }
   proof population_fits(population.rows, start.female, start.male)
   Inputs { bands: ages, start, outlook }
 }

@@ -173,6 +173,7 @@ proof fn blend_is_countable(blended: Migration, a: Migration, b: Migration, blen
     are_countable(blended.female, blended.male)
   }
 
+  // Each sex is within its own weighted average, so the two together are within theirs.
   blend_adds_no_movers(blended.female, a.female, b.female, blend)
   blend_adds_no_movers(blended.male, a.male, b.male, blend)
   average_is_within(

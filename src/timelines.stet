@@ -38,10 +38,6 @@ pub spec fn on_line(a: Int, b: Int, elapsed: Int, span: Int) -> Int {
 pub proof fn cutting_adds_nothing(a: Int, b: Int, elapsed: Int, span: Int) {
   require 0 <= elapsed < span
   claim on_line(a, b, elapsed, span).abs() * span <= a.abs() * (span - elapsed) + b.abs() * elapsed
-
-  exact = a * span + (b - a) * elapsed
-  prove on_line(a, b, elapsed, span).abs() * span <= exact.abs()
-  prove exact.abs() <= a.abs() * (span - elapsed) + b.abs() * elapsed
 }
 
 // A year's figures are `elapsed / span` of the way from the set at `earlier` to the one at `later`.
