@@ -60,7 +60,8 @@ None.
   may not add up to a total in the last place, and the tolerance doesn't cover them.
 - The share of girls is an option, and doesn't come from a table.
 - `--periods` has no upper limit, and every period is held in memory until the last is checked. With
-  101 bands, 1,000 periods take about 30 MB, and 10,000 about 300 MB.
+  101 bands, 1,000 periods take about 30 MB, and 10,000 about 300 MB, or 500 MB with
+  `--csv assumptions`.
 - A `--split-at` age has to be the first age of a band.
 - Without `--start-year`, years count from 0.
 - If an option other than `--split-at` or `--interpolate` is repeated, its last value is used.
