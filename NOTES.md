@@ -1,7 +1,9 @@
 # Notes
 
 ## Open questions
-None.
+- What should happen when `--fertility-scale` takes a rate above 1, as 3 does to 0.4? The ticket
+  allows any factor up to 10, but doesn't lift rule 6. So that rule is kept, and such a run is
+  refused with exit code 2. The rate isn't capped at 1, since it would no longer be the scaled one.
 
 ## Rules that must always hold
 1. Every period adds up: its start, plus births, minus deaths, plus net migration, is its end,
@@ -11,15 +13,18 @@ None.
 4. Nothing is projected from tables whose bands overlap, leave a gap, or disagree with each other or
    with the step.
 5. Good tables aren't refused, and a run isn't stopped for a group that wouldn't be negative.
-6. Nothing is projected from a birth rate above one baby per woman per year.
+6. Nothing is projected from a birth rate above one baby per woman per year, as written or as scaled.
 7. A table gives the same answer in whichever of the three encodings I saved it.
 8. Each period is projected from just the figures that my tables give for its first year: the latest
-   set at or before it, or with `--interpolate` the straight line from that set to the next. Those
-   are the figures that `--csv assumptions` shows.
-9. An interpolated figure is never outside the two that it came from.
+   set at or before it, or with `--interpolate` the straight line from that set to the next. Each
+   birth rate is then multiplied by `--fertility-scale`, and rounded once, to 12 places, with ties
+   going to the even digit. Those are the figures that `--csv assumptions` shows.
+9. An interpolated figure is never outside the two that it came from. Scaling comes after that.
 10. Nothing is projected unless every set is a whole, good table, even one that no period uses, and
     each table has a set by the start year. No change falls inside a step, unless I interpolate.
 11. All of these rules hold in every period, however the figures change.
+12. The factor scales nothing but the birth rates, and doesn't compound. At 0 nobody is born, and at
+    1 every answer and message is the same as without it. No factor makes a bad table good.
 
 ## Other rules
 - Rows and columns may come in any order. Other columns, blank rows, spaces around a cell and the
@@ -52,10 +57,17 @@ None.
 - A group is negative if its count at 6 decimal places is, even by a millionth that comes from
   rounding. It may fall to exactly 0. If several would go below it in one period, the youngest
   female one is named, or else the youngest male one.
+- A factor is refused for a rate above 1 only when the run reaches a period that would use that
+  rate, once it's rounded, in any band, even one with no women. So a set that no period uses doesn't
+  count, and a negative group or too many people in an earlier period is reported instead. The
+  message names the first such period, its youngest such band and the scaled rate.
+- The ranges of `--girl-share` and `--fertility-scale` are checked before they're rounded to 12
+  places, so a factor of 10.0000000000001 is refused.
 - Too many births are reported before a negative group in the same period, and too large an end
   after it.
 - The tolerance is a number of people, and applies to the totals as they're printed.
-- Balances are checked once all periods are projected, so a negative group is reported first.
+- Balances are checked once all periods are projected, so a negative group or a scaled rate above 1
+  is reported first.
 - Each printed figure is rounded by itself, with ties going to the even digit. So the figures by age
   may not add up to a total in the last place, and the tolerance doesn't cover them.
 - The share of girls is an option, and doesn't come from a table.
