@@ -116,18 +116,30 @@ fn load(options: Options) -> Inputs {
   }
 }
 
-fn stopped_in(period: Int, calendar: Calendar, why: Str) -> Failure {
-  years = "years {calendar.year(period - 1)} to {calendar.year(period)}"
-  :run_stopped("stopped in period {period} ({years}): {why}")
+fn period_label(period: Int, calendar: Calendar) -> Text {
+  "period {period} (years {calendar.year(period - 1)} to {calendar.year(period)})"
 }
 
-fn explain(stopped: Stopped, layout: [Band]) -> Text {
+fn stopped_in(period: Int, calendar: Calendar, why: Str) -> Failure {
+  :run_stopped("stopped in {period_label(period, calendar)}: {why}")
+}
+
+fn explain(stopped: Stopped, layout: [Band], calendar: Calendar) -> Failure {
   match stopped.reason {
     :negative(sex, shortfall) => {
       group = "{sex.name}s aged {layout[shortfall.band].label()}"
-      "{group} would number {plain(shortfall.would_be)}, as more leave than are there"
+      why = "{group} would number {plain(shortfall.would_be)}, as more leave than are there"
+      stopped_in(stopped.period, calendar, why)
     }
-    :too_large => "there would be more than a trillion people, which is too many to count"
+    :too_large => {
+      why = "there would be more than a trillion people, which is too many to count"
+      stopped_in(stopped.period, calendar, why)
+    }
+    :high_rate(high) => :bad_input(
+      "--fertility-scale: in {period_label(stopped.period, calendar)}, "
+        + "women aged {layout[high.band].label()} would have a birth rate of "
+        + "{plain(high.would_be)}, which is above 1 per woman per year"
+    )
   }
 }
 
@@ -248,7 +260,7 @@ fn run(options: Options) {
   decimals = options.decimals else balance.decimals_for(tolerance)
 
   periods = projection.project(given.start, given.outlook, options.periods) catch stopped {
-    fail stopped_in(stopped.period, calendar, explain(stopped, given.bands))
+    fail explain(stopped, given.bands, calendar)
   }
 
   // At the decimal places that the program chooses, no period can miss the tolerance.
@@ -279,7 +291,10 @@ fn run(options: Options) {
     :ages => report.ages_table(populations, grouping.ages, calendar, style)
     :totals => report.totals_table(totals, calendar, style)
     :assumptions => {
-      used = List.filled_by(periods.size, done => given.outlook.assumptions(done))
+      used = List.filled_by(periods.size, done => given.outlook.assumptions(done) catch _ {
+        panic("the period was projected from these figures")
+      })
+
       report.assumptions_table(used, given.bands, calendar)
     }
   })

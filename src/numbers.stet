@@ -7,6 +7,7 @@ pub type Headcount = People where it >= 0
 pub type Ratio = Decimal(12)
 pub type Rate = Ratio where 0 <= it <= 1  // births per woman per year
 pub type Fraction = Ratio where 0 <= it <= 1
+pub type Factor = Ratio where 0 <= it <= 10
 
 // A People holds about nine trillion. Keeping each total to one trillion leaves room to add them.
 pub const max_people: People = 1_000_000_000_000

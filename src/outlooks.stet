@@ -1,7 +1,7 @@
 // All that a planner assumes over the years, and the figures that it gives for each period.
 import ./bands { Years }
 import ./cohorts { Schedule }
-import ./numbers { Fraction, People, Rate, max_people }
+import ./numbers { Factor, Fraction, People, Rate, Ratio, max_people, nearest }
 import ./timelines { Blend, Calendar, Timeline, is_blend_for, on_line }
 
 // One period's figures. Each list in this module has an item for each band, youngest first.
@@ -27,6 +27,7 @@ pub data Outlook {
   band_count: Size,
   girl_share: Fraction,
   fertility: Timeline<List<Rate>>,
+  fertility_scale: Factor = 1,
   survival: Timeline<Survival>,
   migration: Timeline<Migration>,
 }
@@ -37,6 +38,9 @@ pub data Outlook {
     every set in fertility.sets { set.size == band_count },
     every set in survival.sets { set.female.size == band_count },
     every set in migration.sets { set.female.size == band_count }
+
+// A band whose birth rate would be above 1 once it's scaled.
+pub data HighRate { band: Size, would_be: Ratio }
 
 // The migrants, whichever way they go, are few enough that no sum of them overflows.
 pub spec fn are_countable(female: [People], male: [People]) -> Bool {
@@ -92,6 +96,17 @@ spec fn is_fertility_for(rates: [Rate], given: Timeline<List<Rate>>, year: Int) 
   }
 }
 
+// A rate times the factor, rounded once. It's counted in its last decimal place.
+spec fn scaled_units(rate: Rate, factor: Factor) -> Int {
+  opaque
+  nearest(rate.units * factor.units, 1_000_000_000_000)
+}
+
+spec fn are_scaled(scaled: [Rate], rates: [Rate], factor: Factor) -> Bool {
+  scaled.size == rates.size
+    and every band, rate in rates { scaled[band].units == scaled_units(rate, factor) }
+}
+
 spec fn is_survival_for(
   female: Schedule,
   male: Schedule,
@@ -131,6 +146,16 @@ fn fertility_in(given: Timeline<List<Rate>>, year: i128) -> List<Rate> {
   a = given.sets[blend.earlier]
   b = given.sets[blend.later]
   List.filled_by(a.size, band => Rate(blend.fraction(a[band], b[band])))
+}
+
+fn scale_rates(rates: [Rate], factor: Factor) -> List<Rate> {
+  var scaled = List<Rate>()
+  for band, rate in rates {
+    would_be = Ratio(rate).mul(factor, :half_even) else panic("it's at most 10")
+    scaled.push(Rate.of(would_be) else fail HighRate { band, would_be })
+  }
+
+  scaled
 }
 
 fn survival_in(given: Timeline<Survival>, year: i128) -> Survival {
@@ -201,29 +226,44 @@ fn migration_in(given: Timeline<Migration>, year: i128) -> Migration {
   blended
 }
 
-// The figures for the period that starts once `done` periods have passed.
+// The figures for the period that starts once `done` periods have passed. Fails with the youngest
+// band whose scaled birth rate is above 1.
 pub fn Outlook.assumptions(self, done: Int) -> Assumptions {
   require done >= 0
   claim never panics
   claim terminates
-  claim result.step == @calendar.step and result.girl_share == @girl_share
-  claim result.birth_rates.size == @band_count
-  claim if is_countable(self) {
+  claim if succeeds {
+    result.step == @calendar.step and result.girl_share == @girl_share
+  }
+
+  claim if succeeds { result.birth_rates.size == @band_count }
+  claim if succeeds and is_countable(self) {
     are_countable(result.female.migration, result.male.migration)
   }
 
-  // They're the ones that the tables give for the period's first year.
+  // They're the ones that the tables give for the period's first year, with the birth rates scaled.
   spec first_year = @calendar.start_year + done * @calendar.step
-  claim is_fertility_for(result.birth_rates, @fertility, first_year)
-  claim is_survival_for(result.female, result.male, @survival, first_year)
-  claim is_migration_for(result.female.migration, result.male.migration, @migration, first_year)
+  claim if succeeds {
+    any rates: List<Rate> {
+      is_fertility_for(rates, @fertility, first_year)
+        and are_scaled(result.birth_rates, rates, @fertility_scale)
+    }
+  }
+
+  claim if succeeds {
+    is_survival_for(result.female, result.male, @survival, first_year)
+  }
+
+  claim if succeeds {
+    is_migration_for(result.female.migration, result.male.migration, @migration, first_year)
+  }
 
   year = @calendar.year(done)
   survival = survival_in(@survival, year)
   migration = migration_in(@migration, year)
   Assumptions {
     step: @calendar.step,
-    birth_rates: fertility_in(@fertility, year),
+    birth_rates: scale_rates(fertility_in(@fertility, year), @fertility_scale),
     girl_share: @girl_share,
     female: Schedule {
       newborn_survival: survival.newborn_female,

@@ -1,7 +1,7 @@
 // The cohort-component method: births, and the steps of a whole run.
 import ./cohorts { Shortfall }
 import ./numbers { Fraction, Headcount, People, Rate, max_people, nearest, share_of, times }
-import ./outlooks { Assumptions, Outlook }
+import ./outlooks { Assumptions, HighRate, Outlook }
 
 pub type Sex = female | male
 
@@ -19,7 +19,7 @@ pub spec fn balances_exactly(totals: Totals) -> Bool {
 
 pub data Period { totals: Totals, population: Population }
 
-pub type StepError = negative(Sex, Shortfall) | too_large
+pub type StepError = negative(Sex, Shortfall) | too_large | high_rate(HighRate)
 
 // Periods count from 1.
 pub data Stopped { period: Int, reason: StepError }
@@ -144,6 +144,7 @@ pub spec fn is_true_reason(start: Population, assumptions: Assumptions, reason: 
       none_negative = every sex: Sex { is_enough(start, assumptions, sex, bands) }
       births > max_people.units or (none_negative and end > max_people.units)
     }
+    :high_rate(_) => false  // No Assumptions can hold such a rate.
   }
 }
 
@@ -279,10 +280,11 @@ pub fn project(start: Population, outlook: Outlook, count: Int) -> List<Period> 
     invariant periods.size == done and is_projection(start, outlook, periods)
 
     current = if done == 0 { start } else { periods[done - 1].population }
-    next = advance(current, outlook.assumptions(done)) catch reason {
-      fail Stopped { period: done + 1, reason }
+    assumptions = outlook.assumptions(done) catch high {
+      fail Stopped { period: done + 1, reason: :high_rate(high) }
     }
 
+    next = advance(current, assumptions) catch reason { fail Stopped { period: done + 1, reason } }
     periods.push(next)
   }
 

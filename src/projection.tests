@@ -49,6 +49,27 @@ test "each period is projected from the figures for its first year" {
   expect project(village(), leaving, 5) fails Stopped { period: 3, reason: :negative(:male, _) }
 }
 
+test "birth rates are scaled by the same factor in every period, and nothing else is" {
+  high = Outlook { ..steady.outlook(assumptions()), fertility_scale: 1.2 }
+  by_hand = Assumptions { ..assumptions(), birth_rates: [0, 0.06, 0] }
+  expect high.assumptions(each(0, 1, 50)) == by_hand
+  expect project(village(), high, 3) == project(village(), steady.outlook(by_hand), 3)
+}
+
+test "the first period with a scaled rate above 1 isn't projected" {
+  booming = Outlook {
+    ..steady.outlook(assumptions()),
+    fertility: Timeline { years: [0, 40], sets: [[0, 0.5, 0], [0, 0.6, 0.7]] },
+    fertility_scale: 2,
+  }
+
+  expect project(village(), booming, 2).size == 2
+  expect project(village(), booming, each(3, Int.max_value())) fails Stopped {
+    period: 3,
+    reason: :high_rate(HighRate { band: 1, would_be: 1.2 }),
+  }
+}
+
 test "a step's own babies aren't mothers in it" {
   var young = assumptions()
   young.birth_rates = [0.01, 0, 0]
