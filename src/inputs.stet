@@ -1,7 +1,7 @@
 // Checks the four tables against each other, and gathers them into what a projection needs.
 import ./bands { Band, Years }
 import ./cohorts
-import ./numbers { Fraction, Headcount, People, Rate, max_people }
+import ./numbers { Factor, Fraction, Headcount, People, Rate, max_people }
 import ./outlooks { Migration, Outlook, Survival }
 import ./projection { Population }
 import ./tables { Kind, Row, RowSet, Table, TableError, has_bands, people_in, ratio_in, row_for }
@@ -547,13 +547,16 @@ pub fn load(
   calendar: Calendar,
   girl_share: Fraction,
   interpolated: [Varying] = [],
+  fertility_scale: Factor = 1,
 ) -> Inputs {
   claim if succeeds {
     bands.is_laid_out(result.bands, calendar.step) and bands.covers_each_age_once(result.bands)
   }
 
   claim if succeeds {
-    result.outlook.calendar == calendar and result.outlook.girl_share == girl_share
+    result.outlook.calendar == calendar
+      and result.outlook.girl_share == girl_share
+      and result.outlook.fertility_scale == fertility_scale
   }
 
   // Only good tables are accepted, and good tables always are.
@@ -624,6 +627,7 @@ pub fn load(
     band_count: ages.size,
     girl_share,
     fertility: all_rates(fertility),
+    fertility_scale,
     survival: all_fractions(survival),
     migration,
   }

@@ -15,6 +15,7 @@ import ./timelines { Calendar }
 type Section = ages | totals | assumptions
 type PeriodCount = Int where it >= 1
 type ShareOption = F64 where 0.0 <= it <= 1.0, "has to be from 0 to 1"
+type FactorOption = F64 where 0.0 <= it <= 10.0, "has to be from 0 to 10"
 type ToleranceOption = F64 where 0.0 <= it <= 1e12, "has to be from 0 to a trillion"
 
 // Projects a population by age and sex. Migrants arrive and leave at the end of each step.
@@ -28,21 +29,26 @@ type ToleranceOption = F64 where 0.0 <= it <= 1e12, "has to be from 0 to a trill
 // of its first year, cut toward zero to 6 places for migration and 12 for the rest. From the last
 // set's year on, that set holds.
 //
+// --fertility-scale gives a low or high variant, such as 0.8 or 1.2. Each period's birth rates are
+// multiplied by it, after any interpolation, and rounded to 12 places. It doesn't compound. It's
+// refused if a period would then use a rate above 1.
+//
 // --csv assumptions prints the figures that each period used, in full and for every band.
 data Options {
-  population: cli.File,        // CSV of age,female,male: today's population
-  fertility: cli.File,         // CSV of age,annual_rate: births per woman per year, from 0 to 1
-  survival: cli.File,          // CSV of age,female,male: who survives a step, with a newborn row
-  migration: cli.File,         // CSV of age,female,male: arrivals minus departures in a step
-  girl_share: ShareOption,     // the share of babies who are girls, such as 0.488
-  step: Years,                 // the length of a period, and the width of a band
-  periods: PeriodCount,        // how many steps to take
+  population: cli.File,  // CSV of age,female,male: today's population
+  fertility: cli.File,  // CSV of age,annual_rate: births per woman per year, from 0 to 1
+  survival: cli.File,  // CSV of age,female,male: who survives a step, with a newborn row
+  migration: cli.File,  // CSV of age,female,male: arrivals minus departures in a step
+  girl_share: ShareOption,  // the share of babies who are girls, such as 0.488
+  step: Years,  // the length of a period, and the width of a band
+  periods: PeriodCount,  // how many steps to take
   tolerance: ToleranceOption,  // how far a period's printed totals may be from adding up
-  decimals: Decimals?,         // decimal places to print, if not the fewest that suit the tolerance
-  start_year: Int = 0,         // the year of today's population
+  decimals: Decimals?,  // decimal places to print, if not the fewest that suit the tolerance
+  start_year: Int = 0,  // the year of today's population
   interpolate: List<Varying>,  // change this table in a straight line between its years
-  split_at: List<Age>,         // show wider age groups, with one starting at each AGE
-  csv: Section?,               // print just this table, as CSV
+  fertility_scale: FactorOption = 1.0,  // multiply every birth rate by this, from 0 to 10
+  split_at: List<Age>,  // show wider age groups, with one starting at each AGE
+  csv: Section?,  // print just this table, as CSV
 }
 
 Options is cli.Cli {
@@ -51,6 +57,7 @@ Options is cli.Cli {
   tolerance as "--tolerance PEOPLE",
   start_year as "--start-year YEAR",
   interpolate as "--interpolate TABLE",
+  fertility_scale as "--fertility-scale FACTOR",
   split_at as "--split-at AGE",
   csv as "--csv"
 }
@@ -81,7 +88,7 @@ spec fn was_read(file: cli.File, text: Str) -> Bool {
 
 fn load(options: Options) -> Inputs {
   // Each table comes from the file that its own option names.
-  claim before inputs.load(sources, calendar, girl_share, interpolated) {
+  claim before inputs.load(sources, calendar, girl_share, interpolated, fertility_scale) {
     was_read(options.population, sources.population)
       and was_read(options.fertility, sources.fertility)
       and was_read(options.survival, sources.survival)
@@ -90,6 +97,7 @@ fn load(options: Options) -> Inputs {
       and calendar.step == options.step
       and Ratio.from_float(options.girl_share, :half_even) == girl_share
       and interpolated == options.interpolate
+      and Ratio.from_float(options.fertility_scale, :half_even) == fertility_scale
   }
 
   sources = Sources {
@@ -100,8 +108,9 @@ fn load(options: Options) -> Inputs {
   }
 
   girl_share = Ratio.from_float(options.girl_share, :half_even) else panic("it's from 0 to 1")
+  scale = Ratio.from_float(options.fertility_scale, :half_even) else panic("it's from 0 to 10")
   calendar = Calendar { start_year: options.start_year, step: options.step }
-  inputs.load(sources, calendar, girl_share, options.interpolate) catch e {
+  inputs.load(sources, calendar, girl_share, options.interpolate, scale) catch e {
     file = match e.kind {
       :population => options.population.text()
       :fertility => options.fertility.text()

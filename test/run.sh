@@ -40,6 +40,11 @@ cmp out plain
 expect_exit 0 county --survival "$example/survival_improving.csv" --split-at 65
 expect_text out '25,512'
 
+expect_exit 0 county --fertility-scale 0.8 --split-at 15
+expect_text out '11,171'
+expect_exit 0 county --fertility-scale 1.2 --split-at 15
+expect_text out '17,506'
+
 sed 's/,0.096$/,96/' "$example/fertility.csv" > thousands.csv
 expect_exit 2 county --fertility thousands.csv
 expect_text err 'fertility table thousands.csv, line 7: annual_rate is "96"'
@@ -61,4 +66,5 @@ expect_exit 0 "$PROGRAM" --help
 expect_text out usage
 expect_text out from_year
 expect_text out '--interpolate TABLE'
+expect_text out '--fertility-scale FACTOR'
 expect_text out '--csv assumptions'
