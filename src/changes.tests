@@ -9,6 +9,7 @@ import ./outlooks { Assumptions }
 pub type Offset = Int where -12 <= it <= 12
 pub type Lead = Int where 0 <= it <= 3
 pub type Offsets = List<Offset> where it.size <= 4
+pub type Hundredths = Int where 0 <= it <= 1000
 
 // When a table's sets apply. They're counted from the start, in years if the table is interpolated
 // and otherwise in steps. One of them is `lead` before the start.
@@ -107,7 +108,16 @@ fn Series.figure(self, year: Int, row: Int, column: Int, scale: Int) -> Int {
   exact.sign() * (exact.abs() / span)
 }
 
-pub fn Future.assumptions(self, year: Int) -> Assumptions {
+// The birth rates for `year`, in units of the 12th decimal place. They may be above 1.
+pub fn Future.scaled_rates(self, year: Int, factor: Hundredths) -> List<Int> {
+  List.filled_by(@place.ages.size, band => {
+    exact = @fertility.figure(year, band, 0, 1_000_000_000) * factor
+    (below, over) = (exact / 100, exact % 100)
+    if over > 50 or (over == 50 and below % 2 == 1) { below + 1 } else { below }
+  })
+}
+
+pub fn Future.assumptions(self, year: Int, factor: Hundredths) -> Assumptions {
   band_count = @place.ages.size
   schedules = [0, 1].map(sex => Schedule {
     newborn_survival: Fraction.units(@survival.figure(year, band_count, sex, 1_000_000_000)),
@@ -123,10 +133,7 @@ pub fn Future.assumptions(self, year: Int) -> Assumptions {
 
   Assumptions {
     ..@place.assumptions(),
-    birth_rates: List.filled_by(
-      band_count,
-      band => Rate.units(@fertility.figure(year, band, 0, 1_000_000_000)),
-    ),
+    birth_rates: @scaled_rates(year, factor).map(units => Rate.units(units)),
     female: schedules[0],
     male: schedules[1],
   }

@@ -1,7 +1,7 @@
 // These tests run the real main on a simulated machine.
 import decimal
 import server/scenarios { CommandResult, run_command, start_command, write_file }
-import ./changes { Dates, Future }
+import ./changes { Dates, Future, Hundredths }
 import ./county { County }
 import ./outlooks { Assumptions }
 import ./projection { Population }
@@ -727,17 +727,24 @@ fn model_assumptions(place: County, done: Int, used: Assumptions) -> Text {
 }
 
 // The model does what a planner had to do by hand: a run of one step for each period's figures.
-test "changing figures give what a run for each period does" (
-  place: County,
-  dates: [Dates?; 3],
-  seed: u64,
-) with scenarios {
+fn check_against_model(place: County, dates: [Dates?; 3], seed: u64, asked: Hundredths?) {
   future = Future.new(place, dates, seed)
   options = "{future.options()} --periods 4 --tolerance 0"
+    + if asked is some(hundredths) { " --fertility-scale {hundredths}e-2" } else { "" }
+  factor = asked else 100
   with_tables(future.sources(seed), () => {
     var periods = List<Period>(), assumed = ""
     for done in 0..4 {
-      used = future.assumptions(changes.start_year + done * place.step)
+      year = changes.start_year + done * place.step
+      rates = future.scaled_rates(year, factor)
+      if rates.find_where(units => units > 1_000_000_000_000) is some(band) {
+        period = "{done + 1} (years {year} to {year + place.step})"
+        expect cohort(options)
+          == scaled_too_high(period, place.label(band, band + 1), in_full(rates[band], 12))
+        return
+      }
+
+      used = future.assumptions(year, factor)
       start = periods.last()?.population else place.start()
       next = projection.project(start, steady.outlook(used), 1) catch stopped {
         expect cohort("{options} --csv assumptions")
@@ -754,6 +761,24 @@ test "changing figures give what a run for each period does" (
     expect cohort("{options} --csv ages").stdout == model_ages(place, periods, edges, 6)
     expect cohort("{options} --csv totals").stdout == model_totals(periods, place.step, 6)
   })
+}
+
+test "changing figures give what a run for each period does" (
+  place: County,
+  dates: [Dates?; 3],
+  seed: u64,
+) with scenarios {
+  check_against_model(place, dates, seed, none)
+}
+
+// The rates go up to 1, so most large factors are refused. An eighth of one mostly isn't.
+test "a variant gives what rates that were scaled by hand do" (
+  place: County,
+  dates: [Dates?; 3],
+  seed: u64,
+  factor: Hundredths,
+) with scenarios {
+  check_against_model(place, dates, seed, each(factor, factor / 8))
 }
 
 test "the ages alone aren't printed if a period is out of balance" with scenarios {
