@@ -231,9 +231,9 @@ fn run(options: Options) {
   // The figures that are laid out are the ones that each period was projected from, for every band.
   claim before report.assumptions_table(shown, layout, years) {
     any inputs.load(_, _, _) returned given {
-      layout == given.bands
-        and years == given.outlook.calendar
-        and every done, figures in shown { figures == given.outlook.assumptions(done) }
+      layout == given.bands and years == given.outlook.calendar and every done, figures in shown {
+        given.outlook.assumptions(done) returns assumed and figures == assumed
+      }
     }
       and any projection.project(start, _, _) returned periods {
         shown.size == periods.size and every done, period in periods {

@@ -107,6 +107,14 @@ spec fn are_scaled(scaled: [Rate], rates: [Rate], factor: Factor) -> Bool {
     and every band, rate in rates { scaled[band].units == scaled_units(rate, factor) }
 }
 
+// `high` has the youngest band whose scaled rate is above 1, and that rate.
+spec fn is_first_high(high: HighRate, rates: [Rate], factor: Factor) -> Bool {
+  high.band < rates.size
+    and high.would_be.units == scaled_units(rates[high.band], factor)
+    and high.would_be > 1
+    and every younger in 0..high.band { scaled_units(rates[younger], factor) <= 1_000_000_000_000 }
+}
+
 spec fn is_survival_for(
   female: Schedule,
   male: Schedule,
@@ -148,10 +156,30 @@ fn fertility_in(given: Timeline<List<Rate>>, year: i128) -> List<Rate> {
   List.filled_by(a.size, band => Rate(blend.fraction(a[band], b[band])))
 }
 
+fn scale_rate(rate: Rate, factor: Factor) -> Ratio {
+  claim never panics
+  claim result.units == scaled_units(rate, factor)
+
+  // A low variant never raises a rate, and a high one never lowers it.
+  claim if factor <= 1 { 0 <= result <= rate }
+  claim if factor >= 1 { result >= rate }
+  claim if factor == 0 or rate == 0 { result == 0 }
+
+  Ratio(rate).mul(factor, :half_even) else panic("it's at most 10")
+}
+
 fn scale_rates(rates: [Rate], factor: Factor) -> List<Rate> {
+  claim never panics
+  claim if succeeds { are_scaled(result, rates, factor) }
+  claim if fails high { factor > 1 and is_first_high(high, rates, factor) }
+  claim if factor == 1 { succeeds and result == rates }
+  claim if factor == 0 {
+    succeeds and every rate in result { rate == 0 }
+  }
+
   var scaled = List<Rate>()
   for band, rate in rates {
-    would_be = Ratio(rate).mul(factor, :half_even) else panic("it's at most 10")
+    would_be = scale_rate(rate, factor)
     scaled.push(Rate.of(would_be) else fail HighRate { band, would_be })
   }
 
@@ -256,6 +284,22 @@ pub fn Outlook.assumptions(self, done: Int) -> Assumptions {
 
   claim if succeeds {
     is_migration_for(result.female.migration, result.male.migration, @migration, first_year)
+  }
+
+  // It fails only for a rate that this period would use, and never in a low variant.
+  claim if fails high {
+    @fertility_scale > 1 and any rates: List<Rate> {
+      is_fertility_for(rates, @fertility, first_year)
+        and is_first_high(high, rates, @fertility_scale)
+    }
+  }
+
+  claim if @fertility_scale == 1 {
+    succeeds and is_fertility_for(result.birth_rates, @fertility, first_year)
+  }
+
+  claim if @fertility_scale == 0 {
+    succeeds and every rate in result.birth_rates { rate == 0 }
   }
 
   year = @calendar.year(done)

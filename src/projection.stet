@@ -44,6 +44,10 @@ pub spec fn births_due(women: [Headcount], assumptions: Assumptions) -> Int {
   nearest(twice_yearly_below(women, assumptions, women.size) * assumptions.step, 2)
 }
 
+spec fn is_childless(assumptions: Assumptions) -> Bool {
+  every rate in assumptions.birth_rates { rate == 0 }
+}
+
 fn count_births(women: [Headcount], assumptions: Assumptions) -> Headcount {
   require women.size == assumptions.birth_rates.size
   proved require women.sum() <= max_people
@@ -51,6 +55,7 @@ fn count_births(women: [Headcount], assumptions: Assumptions) -> Headcount {
   claim succeeds == (births_due(women, assumptions) <= max_people.units)
   claim if succeeds { result.units == births_due(women, assumptions) } else { fails :too_large }
   claim if succeeds { result.units <= women.sum().units * assumptions.step }
+  claim if is_childless(assumptions) { succeeds and result == 0 }
 
   later = cohorts.age(cohorts.survivors_of(women, assumptions.female.survival))
 
@@ -63,6 +68,7 @@ fn count_births(women: [Headcount], assumptions: Assumptions) -> Headcount {
   for band, rate in assumptions.birth_rates {
     invariant twice_yearly.units == twice_yearly_below(women, assumptions, band)
     invariant twice_yearly <= women[..band].sum() + later[..band].sum()
+    invariant if is_childless(assumptions) { twice_yearly == 0 }
 
     prove women[band] <= women.sum()
     prove later[band] <= later.sum()
@@ -169,6 +175,7 @@ fn advance(start: Population, assumptions: Assumptions) -> Period {
     result.totals.births.units <= start.female.sum().units * assumptions.step
   }
 
+  claim if succeeds and is_childless(assumptions) { result.totals.births == 0 }
   claim if fails reason { is_true_reason(start, assumptions, reason) }
   claim if fails :negative(sex, shortfall) { is_from_departures(assumptions, sex, shortfall) }
   claim if succeeds {
@@ -211,7 +218,8 @@ pub spec fn after(start: Population, periods: [Period], done: Int) -> Population
 // Each period follows from the one before it, and the first from `start`, by its own figures.
 pub spec fn is_projection(start: Population, outlook: Outlook, periods: [Period]) -> Bool {
   every done, period in periods {
-    follows(after(start, periods, done), outlook.assumptions(done), period)
+    outlook.assumptions(done) returns assumptions
+      and follows(after(start, periods, done), assumptions, period)
   }
 }
 
@@ -220,11 +228,11 @@ pub spec fn is_true_stop(start: Population, outlook: Outlook, stopped: Stopped) 
   stopped.period >= 1 and any earlier: List<Period> {
     earlier.size == stopped.period - 1
       and is_projection(start, outlook, earlier)
-      and is_true_reason(
-        after(start, earlier, earlier.size),
-        outlook.assumptions(stopped.period - 1),
-        stopped.reason,
-      )
+      and match stopped.reason {
+        :high_rate(named) => outlook.assumptions(stopped.period - 1) fails high and high == named
+        else => outlook.assumptions(stopped.period - 1) returns assumptions
+          and is_true_reason(after(start, earlier, earlier.size), assumptions, stopped.reason)
+      }
   }
 }
 
@@ -249,7 +257,9 @@ pub fn project(start: Population, outlook: Outlook, count: Int) -> List<Period> 
   }
 
   claim if fails Stopped { period, reason: :negative(sex, shortfall) } {
-    period >= 1 and is_from_departures(outlook.assumptions(period - 1), sex, shortfall)
+    period >= 1
+      and outlook.assumptions(period - 1) returns assumptions
+      and is_from_departures(assumptions, sex, shortfall)
   }
 
   // Nobody comes back to life, and no more people die than were there or were born.
@@ -265,6 +275,11 @@ pub fn project(start: Population, outlook: Outlook, count: Int) -> List<Period> 
       period.totals.births.units
         <= after(start, result, done).female.sum().units * outlook.calendar.step
     }
+  }
+
+  // Nobody is born at a factor of 0.
+  claim if succeeds and outlook.fertility_scale == 0 {
+    every period in result { period.totals.births == 0 }
   }
 
   // Nobody appears or vanishes between two periods.
