@@ -113,10 +113,10 @@ fn migrate(residents: [Headcount], migration: [People]) -> List<Headcount> {
 
   var end = List<Headcount>()
   for band, count in residents {
-    // Each band so far has had just its own migrants.
     invariant end.size == band
+
+    // Each band so far has had just its own migrants.
     invariant every done in 0..band { end[done] == residents[done] + migration[done] }
-    invariant end.sum() == residents[..band].sum() + migration[..band].sum()
 
     would_be = count + migration[band]
     if would_be < 0 { fail Shortfall { band, would_be } }

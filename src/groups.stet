@@ -84,11 +84,6 @@ pub fn Grouping.new(layout: [Band], splits: [Age]) -> Grouping {
         and ages[ages.size - 1].first <= layout[at - 1].first
     }
 
-    invariant every group in 1..ages.size { meets(ages[group - 1], ages[group]) }
-    invariant every group in 0..ages.size - 1 {
-      ages[group].last is some(last) and ages[group].first <= last < ages[ages.size - 1].first
-    }
-
     invariant every done in 0..at {
       0 < groups_in(starts, done + 1) <= ages.size and layout[done].first <= layout[at - 1].first
     }

@@ -70,8 +70,8 @@ fn count_births(women: [Headcount], assumptions: Assumptions) -> Headcount {
     invariant twice_yearly <= women[..band].sum() + later[..band].sum()
     invariant if is_childless(assumptions) { twice_yearly == 0 }
 
-    prove women[band] <= women.sum()
-    prove later[band] <= later.sum()
+    // A band is part of its total, so adding up its mothers can't overflow.
+    prove women[band] <= women.sum() and later[band] <= later.sum()
     mothers: Headcount = women[band] + later[band]
     in_band = share_of(mothers, rate)
     prove in_band.units == twice_yearly_in(women, assumptions, band)

@@ -355,7 +355,6 @@ pub fn arrange(kind: Kind, rows: [Row], step: Years, year: Int? = none) -> Table
   prove every wanted: List<Band> {
     if bands.is_laid_out(wanted, step) and has_bands(rows, wanted) { layout == wanted }
   } by {
-    permutation_transitive(layout, rows.map(row => band_of(row)), wanted)
     bands.has_one_order(layout, wanted, step)
   }
 

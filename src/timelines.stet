@@ -87,7 +87,7 @@ fn Blend.units(self, a: Int, b: Int) -> Int {
 
   // The two weights add up to the span, so the sum fits however far apart the years are.
   prove Int.min_value() * remaining <= from_a <= Int.max_value() * remaining
-  prove Int.min_value() * @elapsed <= from_b <= Int.max_value() * @elapsed
+  prove Int.min_value() * @elapsed <= from_b <= Int.max_value() * @elapsed  // Likewise for b.
   Int((from_a + from_b) / i128(@span))
 }
 
