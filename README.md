@@ -33,7 +33,7 @@ period used, and `--help` lists all the options.
 |-|-|
 | 0 | The projection was printed. |
 | 1 | The run stopped: a group would go negative, a period is out of balance, or the population would pass a trillion. The message names the period, and no table is printed. |
-| 2 | An option or a table was rejected, and nothing was projected. |
+| 2 | An option or a table was rejected, and no table is printed. That includes a `--fertility-scale` that takes a period's birth rate above 1. |
 | 3 | The output couldn't be written. |
 | 141 | The program that was reading the output, such as `head`, stopped early. |
 
@@ -55,8 +55,8 @@ includes both ends. All four tables must have the same bands. These start at 0, 
 overlaps, and are each `--step` years wide, except for the oldest, which is open-ended.
 
 A birth rate above 1 is refused in any band, since it's likely to be per 1,000 women. The limit is
-on a year, not a step, and nothing is rescaled. A wrong rate within the limit can't be noticed: 0.2
-per 1,000, written as 0.2, is projected as 200 per 1,000.
+on a year, not a step, and the units aren't guessed. A wrong rate within the limit can't be noticed:
+0.2 per 1,000, written as 0.2, is projected as 200 per 1,000.
 
 The last line of a file needn't have a line end. So a file that's cut off inside its last number
 can't be told from a good one, and is accepted with the digits that are left.
@@ -101,6 +101,20 @@ Each period has its newborn row and then every band, youngest first, whatever `-
 Figures are written in full, whatever `--decimals` says. A run that's refused or stopped fails in
 the same way with this option, and prints no table.
 
+## Low and high fertility variants
+`--fertility-scale FACTOR` multiplies every birth rate by a number from 0 to 10, which is read to 12
+decimal places. It's 1 by default, and at 0 nobody is born. Add `--fertility-scale 0.8` or `1.2` to
+the first command above, and the county has 11,171 or 17,506 children in 2055, not 14,253.
+
+From the first period on, a band's rate is the one that the period would otherwise use, after any
+interpolation, times the factor. The product is rounded once, to 12 places, with ties going to the
+even digit, and is what `--csv assumptions` shows. The factor doesn't compound from one period to
+the next. The starting population, survival, migration and the share of girls aren't scaled.
+
+The tables are checked as they're written, so no factor makes a bad one good. **A scaled rate can't
+be above 1 either.** If the run reaches a period that would use one, the factor is refused with exit
+code 2 and the period, band and rate, and no table is printed.
+
 ## What a step assumes
 A step uses the figures for its first year, in this order:
 1. Each band's survivors move up a band. The oldest band also keeps its own.
@@ -128,20 +142,23 @@ Proved, for all inputs:
   row for each band of the layout above (and one for newborns' survival), and figures that are in
   range and come to a trillion people at most. In that layout every age belongs to one band. Each
   figure is taken from its own table, year, band and sex, whatever the order of the rows and columns.
-- **Changing figures.** Each period is projected from the latest set at or before its first year,
+- **Changing figures.** Each period's figures come from the latest set at or before its first year,
   or, for just the tables that you interpolate, from the formula above. An interpolated figure is
   never outside the two that it came from, and interpolated migration stays within a trillion. The
   rest of this list holds however the figures change.
-- **Birth rates.** Nothing is projected from a rate above 1, and no period has more births than one
-  a year for each woman who started it.
+- **Variants.** Each period is projected from those figures, with just the birth rates multiplied by
+  the factor and rounded as above. A factor of 1 changes no rate, one below it raises none, one
+  above it lowers none, and at 0 nobody is born. Which tables are accepted doesn't depend on it.
+- **Birth rates.** Nothing is projected from a rate above 1, as written or as scaled, and no period
+  has more births than one a year for each woman who started it.
 - **Periods.** Every band of both sexes, and the births, deaths and migration, are those that "What
   a step assumes" gives, from the population that the period before ended with. Each product is
   rounded to a millionth of a person. Every period balances exactly, and ends with the sum of its
   groups. Deaths are never negative, or more than the people who were there or were born.
-- **Stops.** A projection stops only in the first period in which a group would be negative, or the
-  births or the people would pass a trillion. The period, sex, band and number that it gives are the
-  true ones. All of that goes by the counts as they're rounded to millionths. Projecting tables that
-  were accepted never overflows or panics.
+- **Stops.** A projection stops only in the first period in which a scaled rate would be above 1, a
+  group would be negative, or the births or the people would pass a trillion. The period, sex, band
+  and number that it gives are the true ones. All of that goes by the counts as they're rounded to
+  millionths. Projecting tables that were accepted never overflows or panics.
 - **The tolerance.** The totals that are checked are the period's own, rounded, and they pass
   exactly when they add up within the tolerance. They always pass at the decimal places that the
   program chooses. No table is printed until every period has passed.
@@ -164,7 +181,7 @@ The proofs stop at the text on either side, so these are only tested:
   tried, and generated tables have to give the same output or message in each encoding.
 - Printing: the labels, years, digits, columns and the sum of the two sexes, and turning each
   failure, with its period and group, into a message and an exit code. The whole output is compared
-  with a plain model on generated counties, with steady and with changing figures.
+  with a plain model on generated counties, with steady, changing and scaled figures.
 - That reading, grouping, checking the tolerance and printing don't panic. Their sums and indexes
   are checked at run time, and are tested on the largest totals.
 
