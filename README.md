@@ -137,11 +137,11 @@ tolerance, which stops the run. Rounding is never carried into the next period.
 
 ## What's proved, and what's tested
 Proved, for all inputs:
-- **Tables.** The four tables are accepted exactly when each has its columns, a cell for each
-  heading in every row, years that follow the rules above, and only good sets. A good set has one
-  row for each band of the layout above (and one for newborns' survival), and figures that are in
-  range and come to a trillion people at most. In that layout every age belongs to one band. Each
-  figure is taken from its own table, year, band and sex, whatever the order of the rows and columns.
+- **Tables.** The four tables are accepted exactly when they follow the rules above: each has its
+  columns, full rows and allowed years, and every set has one row for each band (and one for
+  newborns' survival), with figures in range. The population, and each set's migration without its
+  signs, may come to a trillion at most. Every age belongs to one band. Each figure is taken from
+  its own table, year, band and sex, whatever the order of the rows and columns.
 - **Changing figures.** Each period's figures come from the latest set at or before its first year,
   or, for just the tables that you interpolate, from the formula above. An interpolated figure is
   never outside the two that it came from, and interpolated migration stays within a trillion. The
@@ -155,10 +155,10 @@ Proved, for all inputs:
   a step assumes" gives, from the population that the period before ended with. Each product is
   rounded to a millionth of a person. Every period balances exactly, and ends with the sum of its
   groups. Deaths are never negative, or more than the people who were there or were born.
-- **Stops.** A projection stops only in the first period in which a scaled rate would be above 1, a
-  group would be negative, or the births or the people would pass a trillion. The period, sex, band
-  and number that it gives are the true ones. All of that goes by the counts as they're rounded to
-  millionths. Projecting tables that were accepted never overflows or panics.
+- **Stops.** Apart from missing the tolerance, a projection stops for just three reasons: a scaled
+  rate would be above 1, a group would be negative, or the births or the people would pass a
+  trillion. It stops in the first such period, and finds the right group and number, with people
+  counted to millionths. Projecting tables that were accepted never overflows or panics.
 - **The tolerance.** The totals that are checked are the period's own, rounded, and they pass
   exactly when they add up within the tolerance. They always pass at the decimal places that the
   program chooses. No table is printed until every period has passed.
@@ -169,19 +169,21 @@ Proved, for all inputs:
   character dropped or added. It's refused as damaged only if it isn't valid in that encoding.
 - **The command** reads the whole of the file that each table's option names, and projects just
   those tables for the periods that were asked for. It checks every period at your tolerance and
-  decimal places, and hands the groups, the checked totals or the figures that each period was
-  projected from to the code that prints them. It fails only for one of the reasons above, or if it
-  can't use an option, read a file or write its output.
+  decimal places. Any table that it lays out is made from that projection's own groups, checked
+  totals or assumptions. It fails only for one of the reasons above, or if it can't use an option,
+  read a file or write its output.
 
-The proofs stop at the text on either side, so these are only tested:
-- Reading the options, splitting a file into cells, and reading a cell as a band, a number, a year
-  or the word `newborn`. The proofs take those answers as given. Generated tables are written in the
-  allowed ways and read back, and damaged ones are tried too.
+These are only tested:
+- Reading the options, and passing them on to the code that loads the tables.
+- Splitting a file into rows and cells, and reading a cell as a band, a number, a year or the word
+  `newborn`. The proofs take those answers as given. Generated tables are written in the allowed
+  ways and read back, and damaged ones are tried too.
 - Which sign or letter each of Windows-1252's bytes from 0x80 to 0x9F stands for. Every byte is
   tried, and generated tables have to give the same output or message in each encoding.
-- Printing: the labels, years, digits, columns and the sum of the two sexes, and turning each
-  failure, with its period and group, into a message and an exit code. The whole output is compared
-  with a plain model on generated counties, with steady, changing and scaled figures.
+- Printing: that the tables you asked for are printed, and in full, with the right labels, years,
+  digits, columns and sum of the two sexes. The whole output is compared with a plain model on
+  generated counties, with steady, changing and scaled figures.
+- Each failure's message and exit code, including the line, period or group that it names.
 - That reading, grouping, checking the tolerance and printing don't panic. Their sums and indexes
   are checked at run time, and are tested on the largest totals.
 
