@@ -46,3 +46,51 @@ Each of these was seen, and may be what you want. The first four give a projecti
 
 Two gaps that you've already ruled on are as NOTES.md says: a step's own babies aren't mothers in
 it, and a group that's short by a millionth from rounding stops the run.
+
+## 2027-01-07, second review, at 2261b62
+One very small bug, in an exit code. No wrong figure, panic or slow run was found. The code is the
+same as in the review above, so its bug and its six cases are still open.
+
+### What was tried
+- 30,000 generated fertility tables with two sets and up to three note columns, whose cells and
+  headings held quotes, commas, line breaks and text like a row. In each encoding and line end, all
+  gave the plain table's answer.
+- Cells of 2 million quotes, spaces or digits, 200,000 columns, a million blank or repeated rows,
+  and 100,000 sets whose years differ only in their high bits, each in under 2 s.
+- A table that's replaced or rewritten during 1,000 runs. Each run gave the old answer or the new,
+  or refused a file that was empty at that moment.
+- Input pipes that stall for up to 130 s, a slow or non-blocking reader of the output, a limit on
+  its size, a full or closed standard error, and odd file names.
+- Carrying on from each year of the program's own `--csv ages --tolerance 0`, with dated survival
+  and a factor. Each gave just the rest of the unbroken run.
+- Odd spellings of the options. A number with more than about 16 digits loses the rest, so a factor
+  of 10.0000000000000001 is taken as 10. That isn't counted as a bug, as no planner would write it.
+
+### Bug: `--help` exits with 101 when its output can't be written
+Input: `tmp/main --help > /dev/full`
+
+The right exit code is 3, which README.md gives for "The output couldn't be written", and which a
+projection does give there. The program says that it couldn't write, but exits with 101, which
+README.md doesn't list.
+
+### For the owner to decide
+Each of these was seen, and gives a projection with no warning. The first three change the first
+command in README.md.
+1. **A second `--migration` table replaces the first.** A planner may have one for moves within the
+   country and one for moves from abroad. Add one with 100 arrivals in every group, and 2055 has
+   110,036 people, where the two tables added up give 114,097. NOTES.md says that the last value is
+   used, but README.md and `--help` don't. Should a table's option be refused if it's repeated?
+2. **A population that's dated another year is taken as today's.** With a `from_year` of 2010 in
+   every row, the output is the same, and labels those people 2025. README.md says that this table
+   ignores the column. Should a year other than `--start-year` be refused?
+3. **A thousands separator isn't always noticed,** though NOTES.md allows none. `85+,1.290,730` is
+   1.29 women, not 1,290. And under `age,female,male,note`, if the other rows end in an empty note,
+   `85+,1,290,730` is 1 woman, 290 men and the note `730`. Both are good CSV, so the program can't
+   be sure. Should README.md warn of them?
+4. **The printed ages can miss the period's total by far more than the tolerance.** Take 101
+   single-year bands of 10 women and 10 men, survival of 0.98, and no births or migration. With
+   `--tolerance 2`, the first period ends at 1,980, but that year's `total` column adds up to 2,019.
+   An invented village of 1,700 with uneven bands was out by up to 8. Each figure is rightly
+   rounded, and `--split-at` or `--decimals` narrows the gap. NOTES.md says that the tolerance
+   doesn't cover the ages, but only speaks of "the last place". Should README.md say how far out
+   they can be, or should the ages get more decimal places?
