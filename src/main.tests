@@ -22,11 +22,20 @@ fn with_tables(sources: Sources, scene: fn()) {
   })
 }
 
-// A later option overrides an earlier one.
 const usual = "--population p.csv --fertility f.csv --survival s.csv --migration m.csv "
   + "--girl-share 0.4 --step 20 --periods 2 --tolerance 0.5 --start-year 2030"
 
-fn cohort(options: Str) -> CommandResult { run_command("{usual} {options}") }
+// Puts before `options` each of `defaults` that they don't name. Each default has a value.
+fn with_defaults(options: Str, defaults: Str) -> Text {
+  var command = ""
+  for pair in defaults.words().list().chunks(2) {
+    if not options.words().has(pair[0]) { command.add("{pair[0]} {pair[1]} ") }
+  }
+
+  command + options
+}
+
+fn cohort(options: Str) -> CommandResult { run_command(with_defaults(options, usual)) }
 
 fn failure(exit_code: u8, message: Str) -> CommandResult {
   CommandResult { exit_code, stderr: "cohort: {message}\n" }
@@ -264,7 +273,7 @@ const improving_survival = """
   """
 
 fn sixty_years(options: Str) -> CommandResult {
-  cohort("--girl-share 0.5 --periods 3 --tolerance 2 --start-year 2025 {options}")
+  cohort(with_defaults(options, "--girl-share 0.5 --periods 3 --tolerance 2 --start-year 2025"))
 }
 
 test "a period uses each table's latest set" with scenarios {

@@ -20,10 +20,13 @@ expect_text() {
 
 example=$(dirname "$0")/../example
 
+# Projects the example. A table or a step among the arguments takes the place of the usual one.
 county() {
-  "$PROGRAM" --population "$example/population.csv" --fertility "$example/fertility.csv" \
-    --survival "$example/survival.csv" --migration "$example/migration.csv" \
-    --girl-share 0.488 --step 5 --periods 6 --tolerance 2 --start-year 2025 "$@"
+  for table in population fertility survival migration; do
+    case " $* " in *" --$table "*) ;; *) set -- "--$table" "$example/$table.csv" "$@" ;; esac
+  done
+  case " $* " in *" --step "*) ;; *) set -- --step 5 "$@" ;; esac
+  "$PROGRAM" --girl-share 0.488 --periods 6 --tolerance 2 --start-year 2025 "$@"
 }
 
 expect_exit 0 county
