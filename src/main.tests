@@ -626,6 +626,35 @@ test "options are checked" with scenarios {
   })
 }
 
+fn given_twice(name: Str) -> CommandResult { failure(2, "{name} was given twice") }
+
+test "a second table doesn't replace the first" with scenarios {
+  with_hamlet(["0", "0.05", "0"], () => {
+    write_file("abroad.csv", "age,female,male\n0 to 19,5,5\n20 to 39,20,20\n40+,0,0\n")
+    expect cohort("--migration m.csv --migration abroad.csv --csv totals")
+      == given_twice("--migration")
+  })
+}
+
+test "an option that takes one value is refused if it's repeated, even with the same value"
+    with scenarios {
+  every_option = "{usual} --decimals 1 --fertility-scale 0.8 --csv totals"
+  words = every_option.words().list()
+  at = 2 * each(0..words.size / 2)
+  with_village(() => {
+    expect run_command(every_option).exit_code == 0
+    expect run_command("{every_option} {words[at]}{each(" ", "=")}{words[at + 1]}")
+      == given_twice(words[at])
+  })
+}
+
+test "--split-at and --interpolate may be repeated, even with the same value" with scenarios {
+  option = each("--split-at 20", "--interpolate survival")
+  with_village(() => {
+    expect cohort(option).exit_code == 0 and cohort("{option} {option}") == cohort(option)
+  })
+}
+
 test "a reader that goes away ends the tool with 141" with scenarios {
   with_village(() => {
     process = start_command(usual)
