@@ -76,4 +76,3 @@
   `--csv assumptions`.
 - A `--split-at` age has to be the first age of a band.
 - Without `--start-year`, years count from 0.
-- If an option other than `--split-at` or `--interpolate` is repeated, its last value is used.

@@ -29,6 +29,10 @@ The last line of options isn't required. Without `--split-at`, every band is sho
 `--csv totals` prints one of the two tables as CSV, `--csv assumptions` prints the figures that each
 period used, and `--help` lists all the options.
 
+Only `--split-at` and `--interpolate` may be repeated. Any other option that takes a value is refused
+if it's given twice, even with the same value. So if you have two migration tables, add them up into
+one.
+
 | Exit code | Meaning |
 |-|-|
 | 0 | The projection was printed. |

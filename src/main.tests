@@ -482,7 +482,7 @@ test "a high variant has more births in every period" with scenarios {
   })
 }
 
-test "the last factor scales every set, and no other table" with scenarios {
+test "the factor scales every set, and no other table" with scenarios {
   with_town(["0", "0.05", "0"], () => {
     write_fertility([(2025, "0.05"), (2045, "0.025")])
     write_file("s.csv", "age,female,male\nnewborn,0.9,0.8\n0-19,1,1\n20-39,0.9,0.9\n40+,0.5,0.5\n")
@@ -497,8 +497,9 @@ test "the last factor scales every set, and no other table" with scenarios {
       2065,20+,247.0,250.0,497.0
 
       """
+    expect variant("0.8", "--split-at 20 --csv ages") == CommandResult { stdout: expected }
     expect variant("3", "--fertility-scale 0.8 --split-at 20 --csv ages")
-      == CommandResult { stdout: expected }
+      == given_twice("--fertility-scale")
   })
 }
 
@@ -626,7 +627,7 @@ test "options are checked" with scenarios {
   })
 }
 
-fn given_twice(name: Str) -> CommandResult { failure(2, "{name} was given twice") }
+fn given_twice(name: Str) -> CommandResult { failure(2, "{name} was given twice (see --help)") }
 
 test "a second table doesn't replace the first" with scenarios {
   with_hamlet(["0", "0.05", "0"], () => {
