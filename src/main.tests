@@ -314,6 +314,29 @@ test "a table has to have figures by the start year" with scenarios {
   })
 }
 
+fn misspelled(table: Str, heading: Str) -> CommandResult {
+  failure(
+    2,
+    "{table}, line 1: the heading \"{heading}\" should be from_year, with nothing else in it",
+  )
+}
+
+test "a from_year heading that's nearly right is refused" with scenarios {
+  rows = "0 to 19,0,0,2025\n20 to 39,10,-10,2025\n40+,0,0,2025\n"
+  for_2045 = ",age,annual_rate\n" + fertility_from(2045, "0.05")
+  with_hamlet(["0", "0.05", "0"], () => {
+    write_file("m.csv", "age,female,male,from_year\u{a0}\n{rows}")
+    expect hamlet("totals") == misspelled("migration table m.csv", "from_year\u{a0}")
+    write_file("f.csv", "From Year{for_2045}")
+    expect hamlet("totals") == misspelled("fertility table f.csv", "From Year")
+
+    // The accent isn't UTF-8, so the byte-order mark is read as three letters of Windows-1252.
+    noted = "\u{feff}from_year{for_2045}".replace("\n", ",x\n")
+    write_file("f.csv", concat([noted.trim_end(), [0xe9]]))
+    expect hamlet("totals") == misspelled("fertility table f.csv", "ï»¿from_year")
+  })
+}
+
 test "a set that no period uses has to be whole, and is named by its year" with scenarios {
   (from, to, why) = each(
     ("2125,newborn,1,1\n", "", ": no row has the age newborn"),
