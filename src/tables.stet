@@ -141,6 +141,18 @@ spec fn is_dated(kind: Kind, header: Line) -> Bool {
   kind is not :population and any at in 0..header.cells.size { is_headed(header, at, "from_year") }
 }
 
+// Whether a heading spells "fromyear", in any case, once all but a to z and the digits is left out.
+fn spells_from_year(heading: Str) -> Bool {
+  heading.lower_ascii().bytes.filter(byte => byte is 'a'..='z' | '0'..='9') == "fromyear".bytes
+}
+
+// No column that's meant to hold the years is ignored, except in the population table.
+spec fn heeds_years(kind: Kind, header: Line) -> Bool {
+  kind is :population or every at, heading in header.cells {
+    if spells_from_year(heading) { is_headed(header, at, "from_year") }
+  }
+}
+
 spec fn has_year(header: Line, line: Line) -> Bool {
   every at, text in line.cells {
     if is_headed(header, at, "from_year") { parse_year(text) is not none }
@@ -208,7 +220,10 @@ fn find_year_column(kind: Kind, header: Line) -> Size? {
 // Returns each row's year, its age and its cells in `columns`. Other columns are ignored.
 pub fn read_rows(kind: Kind, text: Str, columns: [Str]) -> List<Row> {
   claim if split_lines(kind, text) returns written {
-    succeeds == (has_columns(written, columns) and has_good_years(kind, written))
+    succeeds
+      == (has_columns(written, columns)
+        and heeds_years(kind, written[0])
+        and has_good_years(kind, written))
   } else {
     fails
   }
