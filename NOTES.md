@@ -30,6 +30,7 @@
 - Rows and columns may come in any order. Other columns, blank rows, spaces around a cell and the
   case of a heading are ignored. An empty cell is refused, and isn't taken as 0. A heading may only
   be repeated if its columns aren't read.
+- A heading that's nearly `from_year` is refused even if another column has the right one.
 - Every set lists every band, fertility too, since a lost row would look like a rate of 0.
 - A `from_year` is read as a number, so 02025 and 2025 are one set. It has the range of
   `--start-year`, about nine quintillion either way, and one beyond that is a bad cell.
@@ -43,7 +44,8 @@
   pair, or if it's read as Windows-1252 and has a byte that stands for no character: 0x81, 0x8D,
   0x8F, 0x90 or 0x9D.
 - A file that isn't all valid UTF-8 is read as Windows-1252 even if it starts with UTF-8's
-  byte-order mark, which then becomes part of its first heading.
+  byte-order mark, which then becomes part of its first heading. So that heading is refused if it's
+  `from_year`, except in the population table.
 - No character is dropped from inside an age or a figure, so one with a no-break space is refused.
 - A file's lines may end in LF, CR LF or CR. A quote inside a cell is ordinary text, but one that
   opens a cell has to be closed. A row with only a note in it isn't blank, so it's refused.

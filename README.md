@@ -70,6 +70,11 @@ The fertility, survival and migration tables may each have a `from_year` column,
 `--start-year`. Its cells are digits, with an optional minus sign. A table without it applies
 throughout, and the population table ignores it.
 
+A heading that's nearly `from_year` is refused in those three tables. That's any other heading that
+spells `fromyear`, in any case, once all but the letters a to z and the digits are left out, such as
+`From Year`, or `from_year` with a no-break space after it. **Other headings, such as `year`, are
+ignored,** so a set under one of those applies throughout. The population table ignores them all.
+
 - Rows with the same year are a set. They may come in any order, and each table has its own years.
 - Each set has to be a whole, good table, with its own `newborn` row for survival, even if no period
   uses it.

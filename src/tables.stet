@@ -205,6 +205,18 @@ fn find_column(kind: Kind, header: Line, column: Str) -> Size {
   at
 }
 
+fn check_year_headings(kind: Kind, header: Line) {
+  claim succeeds == heeds_years(kind, header)
+
+  if kind is :population { return }
+  for heading in header.cells {
+    if spells_from_year(heading) and heading.lower_ascii() != "from_year" {
+      message = "the heading \"{heading}\" should be from_year, with nothing else in it"
+      fail TableError { kind, line: header.number, message }
+    }
+  }
+}
+
 fn find_year_column(kind: Kind, header: Line) -> Size? {
   claim succeeds == (not is_dated(kind, header) or has_one_column(header, "from_year"))
   claim if succeeds { (result is not none) == is_dated(kind, header) }
@@ -242,6 +254,7 @@ pub fn read_rows(kind: Kind, text: Str, columns: [Str]) -> List<Row> {
   age_at = find_column(kind, header, "age")
   places = columns.map(column => find_column(kind, header, column))
   year_at = find_year_column(kind, header)
+  check_year_headings(kind, header)
 
   var rows = List<Row>()
   for done, line in lines[1..] {
