@@ -240,6 +240,19 @@ test "an accent in a column that isn't read is ignored, in UTF-8 or Windows-1252
   })
 }
 
+test "a table may mix its line ends" with scenarios {
+  with_hamlet(["0", "0.05", "0"], () => {
+    write_file("p.csv", "age,female,male\n0 to 19,100,100\r20 to 39,80,80\r40+,60,40\r")
+    write_file(
+      "s.csv",
+      "age,female,male\r\nnewborn,1,1\r0 to 19,1,1\n20 to 39,0.9,0.8\r40+,0.5,0.5\r\n",
+    )
+    expected = "1,2025,2045,460,90,74,0,476,0\n2,2045,2065,476,78,122,0,432,0\n"
+    expect sixty_years("--periods 2 --csv totals")
+      == CommandResult { stdout: totals_header + expected }
+  })
+}
+
 // Rows for the hamlet's three bands in one year, with these figures for the middle band.
 fn fertility_from(year: Int, rate: Str) -> Text {
   "{year},0 to 19,0\n{year},20 to 39,{rate}\n{year},40+,0\n"

@@ -25,10 +25,9 @@ test "lines may end in CR, as a Mac's spreadsheet writes them, or in CR CR LF" {
 }
 
 test "a line that ends differently from the rest doesn't lose or join a row" {
-  expect problem("age,female,note\n0-4,1,a\r5+,2,b\n")
-    == "2: a row has a different number of cells than the header"
+  expect counts("age,female,note\n0-4,1,a\r5+,2,b\n") == [1, 2]
   expect problem("age,female\n0+,1\r2\n")
-    == `2: female is "1 2", which isn't a number of people, such as 1200 or 35.5`
+    == "3: a row has a different number of cells than the header"
 }
 
 test "a last line with no line end is read, even if it was cut off inside its number" {
