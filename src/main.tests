@@ -253,6 +253,18 @@ test "a table may mix its line ends" with scenarios {
   })
 }
 
+test "a fault after a note of two lines is named by its own line" with scenarios {
+  (row, why) = each(
+    ("20 to 39,x,80,", `female is "x", which isn't a number of people, such as 1200 or 35.5`),
+    (`20 to 39,80,80,"c`, "a quote isn't closed"),
+  )
+  lines: List<Str> = ["age,female,male,note", `0 to 19,100,100,"a`, `b"`, row, "40+,60,40,", ""]
+  with_hamlet(["0", "0.05", "0"], () => {
+    write_file("p.csv", lines.join(each("\n", "\r\n", "\r")))
+    expect hamlet("totals") == failure(2, "population table p.csv, line 4: {why}")
+  })
+}
+
 // Rows for the hamlet's three bands in one year, with these figures for the middle band.
 fn fertility_from(year: Int, rate: Str) -> Text {
   "{year},0 to 19,0\n{year},20 to 39,{rate}\n{year},40+,0\n"
