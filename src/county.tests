@@ -64,7 +64,7 @@ const quoted_words = `"est." only`
 fn note(edit rng: random.Rng) -> Text {
   var text = ""
   for _ in 0..rng.below(5) {
-    text.add(pick(edit rng, ["7", "é", " ", "\"", "\\", ",", "\n", quoted_words]))
+    text.add(pick(edit rng, ["7", "é", " ", "\"", "\\", ",", "\n", "\r", quoted_words]))
   }
 
   text
@@ -74,7 +74,7 @@ fn note(edit rng: random.Rng) -> Text {
 fn spelled(edit rng: random.Rng, cell: Str) -> Text {
   quoted = "\"" + cell.replace("\"", "\"\"") + "\""
   looks_quoted = cell.trim().starts_with("\"") and not cell.trim().starts_with(quoted_words)
-  needs_quotes = cell.has(',') or cell.has('\n') or looks_quoted
+  needs_quotes = cell.has(',') or cell.has('\n') or cell.has('\r') or looks_quoted
   text = if needs_quotes { quoted } else { pick(edit rng, [quoted, cell]) }
   pick(edit rng, [text, " {text} "])
 }
@@ -100,12 +100,16 @@ fn written(edit rng: random.Rng, headings: [Text], take entries: List<Entry>) ->
 
   var order = List.filled_by(header.size, at => at)
   rng.shuffle(edit order)
-  line_end = pick(edit rng, ["\n", "\r\n", "\r", "\r\r\n"])
+  all_ends: List<Text> = ["\n", "\r\n", "\r", "\r\r\n"]
+  line_ends: List<Text> = if rng.below(2) == 0 { all_ends } else { [pick(edit rng, all_ends)] }
   var text = pick(edit rng, ["", "\u{feff}"])
   for row in rows {
-    if rng.below(4) == 0 { text.add(pick(edit rng, ["", " ", ",,"]) + line_end) }
+    if rng.below(4) == 0 {
+      text.add(pick(edit rng, ["", " ", ",,"]) + pick(edit rng, line_ends))
+    }
+
     cells = order.map(at => spelled(edit rng, row[at]))
-    text.add(cells.join(",") + line_end)
+    text.add(cells.join(",") + pick(edit rng, line_ends))
   }
 
   text

@@ -30,6 +30,61 @@ test "a line that ends differently from the rest doesn't lose or join a row" {
     == "3: a row has a different number of cells than the header"
 }
 
+table LineEnd | text: Str {
+  lf          | "\n"
+  cr_lf       | "\r\n"
+  cr          | "\r"
+}
+
+// A row whose note has a line end for each of `breaks`.
+data NotedRow { breaks: List<LineEnd>, end: LineEnd }
+
+test "each line end counts as one, and stays in its cell only inside quotes" (
+  rows: List<NotedRow>,
+) {
+  var text = "", expected = List<(Int, List<Text>)>(), number = 1
+  for row in rows {
+    note = "a" + row.breaks.map(end => "{end.text}b").join("")
+    text.add("\"{note}\",{number}{row.end.text}")
+    expected.push((number, [note, "{number}"]))
+    number += 1 + row.breaks.size
+  }
+
+  expect split_lines(:population, text).map(line => (line.number, line.cells)) == expected
+  expect split_lines(:population, "{text}\"open") fails TableError { line, .. } and line == number
+}
+
+// Any of what CSV gives a meaning to, and a digit for all the rest.
+table Mark | text: Str {
+  comma    | ","
+  quote    | "\""
+  space    | " "
+  digit    | "0"
+}
+
+// Each row's line and cells, with LF for any line end in them, or else the fault and its line.
+fn rows_or_fault(text: Str) -> Text {
+  lines = split_lines(:population, text) catch e { return "{e.line else 0}: {e.message}" }
+  rows = lines.map(line => "{line.number}: {line.cells.join("|")};")
+  rows.join("").replace("\r\n", "\n").replace("\r", "\n")
+}
+
+test "any text has the same rows or fault, whichever line ends it has" (
+  lines: List<(List<Mark>, LineEnd)>,
+) {
+  var plain = "", mixed = ""
+  for (marks, end) in lines {
+    line = marks.map(mark => mark.text).join("")
+    plain.add("{line}\n")
+    mixed.add(line)
+
+    // An LF straight after a CR would make one line end of the two.
+    mixed.add(if end is :lf and mixed.ends_with("\r") { "\r\n" } else { end.text })
+  }
+
+  expect rows_or_fault(mixed) == rows_or_fault(plain)
+}
+
 test "a last line with no line end is read, even if it was cut off inside its number" {
   expect counts("age,female\n0-4,2710\n5+,28") == [2710, 28]
 }
