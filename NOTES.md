@@ -25,6 +25,7 @@
 11. All of these rules hold in every period, however the figures change.
 12. The factor scales nothing but the birth rates, and doesn't compound. At 0 nobody is born, and at
     1 every answer and message is the same as without it. No factor makes a bad table good.
+13. A table gives the same answer, or is refused on the same line, whichever line ends it has.
 
 ## Other rules
 - Rows and columns may come in any order. Other columns, blank rows, spaces around a cell and the
@@ -47,8 +48,10 @@
   byte-order mark, which then becomes part of its first heading. So that heading is refused if it's
   `from_year`, except in the population table.
 - No character is dropped from inside an age or a figure, so one with a no-break space is refused.
-- A file's lines may end in LF, CR LF or CR. A quote inside a cell is ordinary text, but one that
-  opens a cell has to be closed. A row with only a note in it isn't blank, so it's refused.
+- CR CR LF is two line ends, with a blank row between them. A quoted cell keeps the line ends that
+  it was written with, and a message shows those.
+- A quote inside a cell is ordinary text, but one that opens a cell has to be closed. A row with
+  only a note in it isn't blank, so it's refused.
 - A number may have an exponent, but no thousands separator or percent sign. Counts are rounded to 6
   decimal places as they're read, and rates and fractions to 12, before their range is checked. The
   tolerance is rounded down to 6.

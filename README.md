@@ -47,6 +47,9 @@ Windows-1252, which is Excel's plain CSV. A file is read as UTF-16 if it starts 
 byte-order mark, in either order, or else as UTF-8 if it's valid, or else as Windows-1252. One that
 can't be read that way is refused as damaged.
 
+Each of LF, CR LF and CR ends one line, in any mix. A message's line number counts them all, even
+inside a quoted cell.
+
 | Table | Columns | What the figures are |
 |-|-|-|
 | population | `age,female,male` | People today. |
