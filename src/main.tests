@@ -362,6 +362,74 @@ test "a from_year heading that's nearly right is refused" with scenarios {
   })
 }
 
+const swallowed = "this line looks like a row, but a quote has swallowed it"
+
+test "two ditto marks don't hide a set" with scenarios {
+  with_hamlet(["0", "0.05", "0"], () => {
+    write_file(
+      "s.csv",
+      """
+        from_year,note,age,female,male
+        2025,,newborn,1,1
+        2025,,0 to 19,1,1
+        2025,,20 to 39,0.9,0.8
+        2025,"approx,40+,0.5,0.5
+        2045,,newborn,1,1
+        2045,,0 to 19,1,1
+        2045,,20 to 39,1,1
+        2045,",40+,0.6,0.6
+
+        """,
+    )
+    expect sixty_years("") == failure(2, "survival table s.csv, line 6: {swallowed}")
+    write_file(
+      "f.csv",
+      """
+        from_year,age,annual_rate,note
+        2025,0 to 19,0,
+        2025,20 to 39,0.05,
+        2025,40+,0,"
+        2045,0 to 19,0,
+        2045,20 to 39,0.01,
+        2045,40+,0,"
+
+        """,
+    )
+    expect sixty_years("") == failure(2, "fertility table f.csv, line 5: {swallowed}")
+  })
+}
+
+test "other notes of several lines are accepted, and other headings are ignored" with scenarios {
+  with_hamlet(["0", "0.05", "0"], () => {
+    write_file(
+      "p.csv",
+      "From Year,age,female,male\n2025,0 to 19,100,100\n2025,20 to 39,80,80\n2025,40+,60,40\n",
+    )
+    write_file(
+      "m.csv",
+      "year,age,female,male\n2020,0 to 19,0,0\n2020,20 to 39,10,-10\n2020,40+,0,0\n",
+    )
+    write_file(
+      "f.csv",
+      """
+        from_year,age,annual_rate,note
+        2025,0 to 19,0,"Sources:
+        the census, births, deaths, a survey
+        for ages,20 to 39"
+        2025,20 to 39,0.05,
+        2025,40+,0,
+        2045,0 to 19,0,
+        2045,20 to 39,0.01,
+        2045,40+,0,
+
+        """,
+    )
+    expected = "1,2025,2045,460,90,74,0,476,0\n2,2045,2065,476,16,122,0,370,0\n"
+    expect sixty_years("--periods 2 --csv totals")
+      == CommandResult { stdout: totals_header + expected }
+  })
+}
+
 test "a set that no period uses has to be whole, and is named by its year" with scenarios {
   (from, to, why) = each(
     ("2125,newborn,1,1\n", "", ": no row has the age newborn"),
