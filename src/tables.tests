@@ -121,6 +121,50 @@ test "an open quote doesn't swallow the rows after it" {
   expect problem("age,female,note\n0+,1, \"a\n5+,2,b\n") == "2: a quote isn't closed"
 }
 
+table AgeCell | text: Str {
+  range       | "5-9"
+  spaced      | " 5 to 9 "
+  single      | "7"
+  open        | "85+"
+  newborn     | "Newborn"
+}
+
+// A row as it's typed, on one line. Its note is a ditto mark or a word.
+data TypedRow { age: AgeCell, is_ditto: Bool, end: LineEnd }
+
+fn with_note(age: Str, figure: Str, note: Str, note_at: Int) -> Text {
+  var cells: List<Str> = [figure, age]
+  cells.insert(note_at, note)
+  cells.join(",")
+}
+
+test "every row that's typed is read, or else the line that a quote spoils is named" (
+  kind: Kind,
+  rows: List<TypedRow>,
+) {
+  note_at = each(0..3)
+  var text = with_note("Age", "female", "note", note_at) + "\n", dittos = List<Int>()
+  for at, row in rows {
+    note = if row.is_ditto { "\"" } else { "census" }
+    text.add(with_note(row.age.text, "{at}", note, note_at) + row.end.text)
+    if row.is_ditto { dittos.push(at + 2) }
+  }
+
+  found = read_rows(kind, text, ["female"]) catch e {
+    last = dittos.last() else panic("a table with no quotes was refused")
+    expect "{e.line else 0}: {e.message}"
+      == if dittos.size % 2 == 1 {
+        "{last}: a quote isn't closed"
+      } else {
+        "{dittos[0] + 1}: this line looks like a row, but a quote has swallowed it"
+      }
+
+    return
+  }
+
+  expect found.map(row => row.figures[0].text) == List.filled_by(rows.size, at => "{at}")
+}
+
 test "a bad cell is named, with its line" {
   expect problem("age,female\n0-4,1\n\n5+,-2\n") == `4: female is "-2", which isn't 0 or more`
   expect problem("age,female\n0+,\n")
