@@ -1,9 +1,13 @@
 # Notes
 
 ## Open questions
-- What should happen when `--fertility-scale` takes a rate above 1, as 3 does to 0.4? The ticket
-  allows any factor up to 10, but doesn't lift rule 6. So that rule is kept, and such a run is
-  refused with exit code 2. The rate isn't capped at 1, since it would no longer be the scaled one.
+- Should a true note of several lines be refused in the first column? Its last line, such as
+  `the census",40+,60,40`, begins inside a quoted cell and looks like a row, so it is. Ditto marks on
+  two neighboring rows make just the same shape, and letting it through would lose the first row.
+- Should the line on which a quote opens be judged too? `"approx,40+,60,40` looks like a row, but if
+  the next line is `or so, I think",40+,70,50`, the two are one row with a note, and 60 and 40 aren't
+  read. Rule 14 could forbid that, but the ticket only refuses lines that begin inside a quoted cell,
+  and says that other notes are still accepted. So it's accepted.
 
 ## Rules that must always hold
 1. Every period adds up: its start, plus births, minus deaths, plus net migration, is its end,
@@ -14,6 +18,7 @@
    with the step.
 5. Good tables aren't refused, and a run isn't stopped for a group that wouldn't be negative.
 6. Nothing is projected from a birth rate above one baby per woman per year, as written or as scaled.
+   A scaled rate above 1 is refused, and is never capped.
 7. A table gives the same answer in whichever of the three encodings I saved it.
 8. Each period is projected from just the figures that my tables give for its first year: the latest
    set at or before it, or with `--interpolate` the straight line from that set to the next. Each
@@ -26,6 +31,7 @@
 12. The factor scales nothing but the birth rates, and doesn't compound. At 0 nobody is born, and at
     1 every answer and message is the same as without it. No factor makes a bad table good.
 13. A table gives the same answer, or is refused on the same line, whichever line ends it has.
+14. No table that I name, and no line that looks like one of its rows, is left out without a word.
 
 ## Other rules
 - Rows and columns may come in any order. Other columns, blank rows, spaces around a cell and the
@@ -52,6 +58,10 @@
   it was written with, and a message shows those.
 - A quote inside a cell is ordinary text, but one that opens a cell has to be closed. A row with
   only a note in it isn't blank, so it's refused.
+- A quote that's never closed, or text after the quote that closes a cell of several lines, is
+  reported before a swallowed line, wherever it is in the file.
+- The piece under `age` in a swallowed line may have spaces around it, and `newborn` counts in any
+  case and in all four tables.
 - A number may have an exponent, but no thousands separator or percent sign. Counts are rounded to 6
   decimal places as they're read, and rates and fractions to 12, before their range is checked. The
   tolerance is rounded down to 6.

@@ -68,6 +68,21 @@ on a year, not a step, and the units aren't guessed. A wrong rate within the lim
 The last line of a file needn't have a line end. So a file that's cut off inside its last number
 can't be told from a good one, and is accepted with the digits that are left.
 
+### Notes of several lines
+Other columns are ignored, and a quoted cell in one may run over several lines. But two stray quotes,
+such as ditto marks, would make one note of all the rows between them. So in all four tables, **a
+line that begins inside a quoted cell is refused if it looks like a row.** It looks like one if, cut
+at every comma, it has as many pieces as the header has cells, and the piece under `age` reads as a
+band or `newborn`. The message names the file and the first such line.
+
+This rule only goes by how a line looks, so it can be wrong either way:
+- A swallowed row isn't noticed if it has a cell too few, a comma too many or a mistyped age. If all
+  of a set's rows are like that, the set is lost without a word. The line on which a quote opens
+  isn't judged, though the quote takes the rest of it.
+- A true note is refused if one of its lines looks like a row. That includes its last line, with the
+  cells that follow it, so a note of several lines in the first column usually is. Put such notes
+  in the last column.
+
 ## Figures that change over the years
 The fertility, survival and migration tables may each have a `from_year` column, on the calendar of
 `--start-year`. Its cells are digits, with an optional minus sign. A table without it applies

@@ -1,5 +1,6 @@
 // A generated county, and the many ways in which a planner might write its tables.
 import random
+import ./bands
 import ./cohorts { Schedule }
 import ./inputs { Sources }
 import ./numbers { Fraction, Headcount, People, Rate }
@@ -79,6 +80,17 @@ fn spelled(edit rng: random.Rng, cell: Str) -> Text {
   pick(edit rng, [text, " {text} "])
 }
 
+// A row that runs on to a line that looks like a row would be refused, so it's put on one line.
+fn unmistakable(row: Str, width: Int, age_at: Int) -> Text {
+  is_refused = row.replace("\r", "\n").lines()[1..].any(line => {
+    pieces = line.split(',').map(piece => piece.trim())
+    pieces.size == width
+      and (pieces[age_at] == "newborn" or bands.parse(pieces[age_at]) is not none)
+  })
+
+  if is_refused { row.replace("\r", " ").replace("\n", " ") } else { Text(row) }
+}
+
 data Entry { age: Text, figures: List<Int> }
 
 // Shuffles the rows and the columns, and adds all that's meant to be ignored.
@@ -100,6 +112,7 @@ fn written(edit rng: random.Rng, headings: [Text], take entries: List<Entry>) ->
 
   var order = List.filled_by(header.size, at => at)
   rng.shuffle(edit order)
+  age_at = order.find(2) else panic("the age is the third of a row's cells")
   all_ends: List<Text> = ["\n", "\r\n", "\r", "\r\r\n"]
   line_ends: List<Text> = if rng.below(2) == 0 { all_ends } else { [pick(edit rng, all_ends)] }
   var text = pick(edit rng, ["", "\u{feff}"])
@@ -109,7 +122,7 @@ fn written(edit rng: random.Rng, headings: [Text], take entries: List<Entry>) ->
     }
 
     cells = order.map(at => spelled(edit rng, row[at]))
-    text.add(cells.join(",") + pick(edit rng, line_ends))
+    text.add(unmistakable(cells.join(","), order.size, age_at) + pick(edit rng, line_ends))
   }
 
   text

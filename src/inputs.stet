@@ -50,7 +50,7 @@ fn arrange_to_match(kind: Kind, year: Int?, rows: [Row], population: [Band], ste
   sheet
 }
 
-fn is_newborn(row: Row) -> Bool { row.age.text.lower_ascii() == "newborn" }
+fn is_newborn(row: Row) -> Bool { tables.says_newborn(row.age.text) }
 
 fn newborn_row(year: Int?, survival: [Row]) -> Row {
   claim succeeds == (survival.count(row => is_newborn(row)) == 1)

@@ -9,8 +9,9 @@ pub type Kind = population | fertility | survival | migration
 // `year` names the set that's at fault. A bad cell only has its line.
 pub data TableError { kind: Kind, year: Int? = none, line: Int? = none, message: Text }
 
-// A row as it's written in the file, without the spaces around its cells.
-pub data Line { number: Int, cells: List<Text> }
+// A row as it's written in the file, without the spaces around its cells. If it runs on past line
+// `number`, `later_lines` has the whole of each further line. Those all begin inside a quoted cell.
+pub data Line { number: Int, cells: List<Text>, later_lines: List<Text> }
 
 pub data Cell { kind: Kind, line: Int, column: Text, text: Text }
 
@@ -88,6 +89,8 @@ fn Cell.band(self) -> Band {
   bands.parse(@text) else fail @is_not("an age band, such as 5-9, 5 to 9, 7 or 85+")
 }
 
+pub fn says_newborn(age: Str) -> Bool { age.lower_ascii() == "newborn" }
+
 fn parse_year(text: Str) -> Int? {
   if text.starts_with("+") { none } else { text.to_int() }
 }
@@ -133,7 +136,7 @@ fn line_at(number: Int, row: [Text], file: [FileLine]) -> Line {
     Text(written.trim())
   })
 
-  Line { number, cells }
+  Line { number, cells, later_lines: file[number..last].map(line => Text(line.text)) }
 }
 
 // Returns the rows that aren't blank, starting with the header.
@@ -273,11 +276,39 @@ fn find_year_column(kind: Kind, header: Line) -> Size? {
   find_column(kind, header, "from_year")
 }
 
+// Whether a line that's cut at every comma has a piece for each heading, and an age under "age".
+fn looks_like_row(text: Str, header: Line) -> Bool {
+  pieces = text.split(',').list()
+  if pieces.size != header.cells.size { return false }
+  age_at = header.cells.find_where(heading => heading.lower_ascii() == "age") else return false
+  age = pieces[age_at].trim()
+  bands.parse(age) is not none or says_newborn(age)
+}
+
+spec fn swallows_no_row(lines: [Line]) -> Bool {
+  every line in lines {
+    every text in line.later_lines { not looks_like_row(text, lines[0]) }
+  }
+}
+
+// Two stray quotes are good CSV, but make one cell of all the rows between them.
+fn check_quotes(kind: Kind, lines: [Line]) {
+  claim succeeds == swallows_no_row(lines)
+
+  for line in lines {
+    if line.later_lines.find_where(text => looks_like_row(text, lines[0])) is some(at) {
+      message = "this line looks like a row, but a quote has swallowed it"
+      fail TableError { kind, line: line.number + 1 + at, message }
+    }
+  }
+}
+
 // Returns each row's year, its age and its cells in `columns`. Other columns are ignored.
 pub fn read_rows(kind: Kind, text: Str, columns: [Str]) -> List<Row> {
   claim if split_lines(kind, text) returns written {
     succeeds
       == (has_columns(written, columns)
+        and swallows_no_row(written)
         and heeds_years(kind, written[0])
         and has_good_years(kind, written))
   } else {
@@ -296,6 +327,7 @@ pub fn read_rows(kind: Kind, text: Str, columns: [Str]) -> List<Row> {
   header = lines.first()
     else fail TableError { kind, message: "the header has no column called age" }
   age_at = find_column(kind, header, "age")
+  check_quotes(kind, lines)
   places = columns.map(column => find_column(kind, header, column))
   year_at = find_year_column(kind, header)
   check_year_headings(kind, header)

@@ -156,13 +156,37 @@ test "every row that's typed is read, or else the line that a quote spoils is na
       == if dittos.size % 2 == 1 {
         "{last}: a quote isn't closed"
       } else {
-        "{dittos[0] + 1}: this line looks like a row, but a quote has swallowed it"
+        "{dittos[0] + 1}: {swallowed}"
       }
 
     return
   }
 
   expect found.map(row => row.figures[0].text) == List.filled_by(rows.size, at => "{at}")
+}
+
+const swallowed = "this line looks like a row, but a quote has swallowed it"
+
+test "a line inside a quote is only refused with as many pieces as headings, and an age" {
+  (inside, expected) = each(
+    ("x, 5+ ,", "4: {swallowed}"),
+    (",NEWBORN,x", "4: {swallowed}"),
+    ("x,5+", "none"),
+    ("x,5+,,", "none"),
+    ("5+,x,5+", "none"),
+    ("x,9-5,", "none"),
+    ("x,,", "none"),
+  )
+  expect problem("female,age,note\n1,0+,\"a\nb\n{inside}\nc\"\n") == expected
+}
+
+test "a quote in the header doesn't swallow a row" {
+  expect problem("\nage,female,\"note\n0+,1,a\"\n0+,2,b\n") == "3: {swallowed}"
+}
+
+test "the line that closes a note can look like a row too" {
+  expect problem("note,age,female\n\"Source:\nthe census\",0+,1\n") == "3: {swallowed}"
+  expect counts("age,female,note\n0+,1,\"Source:\nthe census\"\n") == [1]
 }
 
 test "a bad cell is named, with its line" {
