@@ -99,35 +99,36 @@ fn Cell.year(self) -> Int {
   parse_year(@text) else fail @is_not("a year, such as 2025 or -10")
 }
 
-// One line of a file, as an editor shows it. Its end is LF, CR LF or CR, or empty for the last.
-data FileLine { text: Str, end: Str }
+// Walks through a file's lines, each of which ends in LF, CR LF or CR. `rest` starts at `number`.
+data Cursor { rest: Str, number: Int = 1 }
 
 const line_breaks = ascii_set("\r\n")
 
-fn file_lines(text: Str) -> List<FileLine> {
-  var lines = List<FileLine>(), rest = text
-  while rest.find_in(line_breaks) is some(at) {
-    next = if rest[at..].starts_with("\r\n") { at + 2 } else { at + 1 }
-    lines.push(FileLine { text: rest[..at], end: rest[at..next] })
-    rest = rest[next..]
-  }
+fn Cursor.line(self) -> Str { @rest[..(@rest.find_in(line_breaks) else @rest.size)] }
 
-  lines.push(FileLine { text: rest, end: "" })
-  lines
+// Moves to the next line, and returns the line end that it passed.
+fn Cursor.advance(edit self) -> Str {
+  at = @line().size
+  next = if @rest[at..].starts_with("\r\n") { at + 2 } else { at + 1 }
+  end = @rest[at..next]
+  @rest = @rest[next..]
+  @number += 1
+  end
 }
 
 // Makes the row that starts on line `number`, from cells that have LF for each of its line ends.
-fn line_at(number: Int, row: [Text], file: [FileLine]) -> Line {
-  var last = number
+fn Cursor.row_at(edit self, number: Int, row: [Text]) -> Line {
+  var later_lines = List<Text>()
   cells = row.map(cell => {
     if not cell.has('\n') { return Text(cell.trim()) }
+    while @number < number { _ = @advance() }
 
     // A message shows a cell as it was written, so it gets its own line ends back.
     var written = ""
     for at, part in cell.split('\n') {
       if at > 0 {
-        written.add(file[last - 1].end)
-        last += 1
+        written.add(@advance())
+        later_lines.push(@line())
       }
 
       written.add(part)
@@ -136,24 +137,23 @@ fn line_at(number: Int, row: [Text], file: [FileLine]) -> Line {
     Text(written.trim())
   })
 
-  Line { number, cells, later_lines: file[number..last].map(line => Text(line.text)) }
+  Line { number, cells, later_lines }
 }
 
 // Returns the rows that aren't blank, starting with the header.
 pub fn split_lines(kind: Kind, text: Str) -> List<Line> {
   // The CSV reader doesn't count every CR as a line end, so it's only given LF.
-  file = file_lines(text)
-  with_lf = file.map(line => line.text).join("\n")
+  with_lf = text.replace("\r\n", "\n").replace("\r", "\n")
 
   // A stray quote stays in its cell, so it's still refused in an age or a figure.
   leniency = csv.Leniency { quotes: :allow_stray, trim_around_quotes: true }
   strict = csv.repair(with_lf, ',', leniency)
-  var reader = csv.reader(strict, ','), lines = List<Line>()
+  var reader = csv.reader(strict, ','), cursor = Cursor { rest: text }, lines = List<Line>()
   {
     while reader.next() {
       // A spreadsheet exports an empty row as a line of commas.
       if reader.row.all(cell => cell.is_blank()) { continue }
-      lines.push(line_at(reader.line, reader.row, file))
+      lines.push(cursor.row_at(reader.line, reader.row))
     }
   } catch csv.ParseError(e) {
     fail TableError { kind, line: e.line, message: "{e.kind.message()}" }

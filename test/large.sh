@@ -50,3 +50,14 @@ awk -F, 'NR > 1 && $4 != "newborn" && $8 != $2 { print "off the line: " $0; exit
 
 world --interpolate migration --csv totals > totals.csv
 awk -F, 'NR > 1 && $7 != 101 * $2 { print "not as assumed: " $0; exit 1 }' totals.csv
+
+# The same sets with a note of two lines on every row, and all three line ends.
+awk 'NR == 1 { print $0 ",note"; next } { printf "%s,\"a\rb\"%s", $0, NR % 2 ? "\r" : "\r\n" }' \
+  migration.csv > noted.csv
+mv noted.csv migration.csv
+world --interpolate migration --csv totals | cmp - totals.csv
+
+# A row that's swallowed at the very end is named, after the header and two lines for each row.
+printf '0,0,0,0,"\r0,1,0,0,"\r' >> migration.csv
+if world --interpolate migration 2> err; then exit 1; fi
+grep -q "line $((1 + 2 * 101 * 668 + 2)): .* swallowed" err
