@@ -2,12 +2,12 @@
 
 ## Open questions
 - Should a true note of several lines be refused in the first column? Its last line, such as
-  `the census",40+,60,40`, begins inside a quoted cell and looks like a row, so it is. Ditto marks on
-  two neighboring rows make just the same shape, and letting it through would lose the first row.
+  `the census",40+,60,40`, begins inside a quoted cell and looks like a row, so it is. Ditto marks
+  on two neighboring rows make just the same shape, and letting it through would lose the first row.
 - Should the line on which a quote opens be judged too? `"approx,40+,60,40` looks like a row, but if
-  the next line is `or so, I think",40+,70,50`, the two are one row with a note, and 60 and 40 aren't
-  read. Rule 14 could forbid that, but the ticket only refuses lines that begin inside a quoted cell,
-  and says that other notes are still accepted. So it's accepted.
+  the next line is `or so, I think",40+,70,50`, the two are one row with a note, and 60 and 40
+  aren't read. Rule 14 could forbid that, but the ticket only refuses lines that begin inside a
+  quoted cell, and says that other notes are still accepted. So it's accepted.
 
 ## Rules that must always hold
 1. Every period adds up: its start, plus births, minus deaths, plus net migration, is its end,

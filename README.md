@@ -29,9 +29,9 @@ The last line of options isn't required. Without `--split-at`, every band is sho
 `--csv totals` prints one of the two tables as CSV, `--csv assumptions` prints the figures that each
 period used, and `--help` lists all the options.
 
-Only `--split-at` and `--interpolate` may be repeated. Any other option that takes a value is refused
-if it's given twice, even with the same value. So if you have two migration tables, add them up into
-one.
+Only `--split-at` and `--interpolate` may be repeated. Any other option that takes a value is
+refused if it's given twice, even with the same value. So if you have two migration tables, add them
+up into one.
 
 | Exit code | Meaning |
 |-|-|
@@ -69,11 +69,11 @@ The last line of a file needn't have a line end. So a file that's cut off inside
 can't be told from a good one, and is accepted with the digits that are left.
 
 ### Notes of several lines
-Other columns are ignored, and a quoted cell in one may run over several lines. But two stray quotes,
-such as ditto marks, would make one note of all the rows between them. So in all four tables, **a
-line that begins inside a quoted cell is refused if it looks like a row.** It looks like one if, cut
-at every comma, it has as many pieces as the header has cells, and the piece under `age` reads as a
-band or `newborn`. The message names the file and the first such line.
+Other columns are ignored, and a quoted cell in one may run over several lines. But two stray
+quotes, such as ditto marks, would make one note of all the rows between them. So in all four
+tables, **a line that begins inside a quoted cell is refused if it looks like a row.** It looks like
+one if, cut at every comma, it has as many pieces as the header has cells, and the piece under `age`
+reads as a band or `newborn`. The message names the file and the first such line.
 
 This rule only goes by how a line looks, so it can be wrong either way:
 - A swallowed row isn't noticed if it has a cell too few, a comma too many or a mistyped age. If all
@@ -168,7 +168,9 @@ Proved, for all inputs:
   columns, full rows and allowed years, and every set has one row for each band (and one for
   newborns' survival), with figures in range. The population, and each set's migration without its
   signs, may come to a trillion at most. Every age belongs to one band. Each figure is taken from
-  its own table, year, band and sex, whatever the order of the rows and columns.
+  its own table, year, band and sex, whatever the order of the rows and columns. A table is
+  refused for any heading that's found to be nearly `from_year`, unless it's the population's, and
+  for any line inside a quote that's found to look like a row. Finding them is only tested.
 - **Changing figures.** Each period's figures come from the latest set at or before its first year,
   or, for just the tables that you interpolate, from the formula above. An interpolated figure is
   never outside the two that it came from, and interpolated migration stays within a trillion. The
@@ -201,10 +203,14 @@ Proved, for all inputs:
   read a file or write its output.
 
 These are only tested:
-- Reading the options, and passing them on to the code that loads the tables.
+- Reading the options, refusing one that's repeated, and passing them on to the code that loads the
+  tables.
 - Splitting a file into rows and cells, and reading a cell as a band, a number, a year or the word
   `newborn`. The proofs take those answers as given. Generated tables are written in the allowed
-  ways and read back, and damaged ones are tried too.
+  ways and read back, and damaged ones are tried too. Generated text has to give the same rows, or
+  the same fault on the same line, with any mix of line ends.
+- Which headings spell `fromyear`, which lines begin inside a quote, and which of those look like a
+  row. Headings are generated with stray characters, and tables with ditto marks on any rows.
 - Which sign or letter each of Windows-1252's bytes from 0x80 to 0x9F stands for. Every byte is
   tried, and generated tables have to give the same output or message in each encoding.
 - Printing: that the tables you asked for are printed, and in full, with the right labels, years,
