@@ -436,6 +436,13 @@ fn read_fertility(
   }
 
   written = tables.read_sets(:fertility, text, ["annual_rate"])
+
+  // A good table gets past both of the checks below.
+  prove if is_fertility_table(text, layout, calendar, is_interpolated) {
+    are_well_timed(written, calendar, is_interpolated)
+      and every set in written { has_bands(set.rows, layout) }
+  }
+
   sets = written.map(set => arrange_fertility(set, layout, calendar.step))
   Timeline {
     years: check_years(:fertility, written, calendar, is_interpolated),
@@ -479,6 +486,14 @@ fn read_survival(
   }
 
   written = tables.read_sets(:survival, text, sexes)
+
+  // A good table gets past both of the checks below.
+  prove if is_survival_table(text, layout, calendar, is_interpolated) {
+    are_well_timed(written, calendar, is_interpolated) and every set in written {
+      has_bands(banded(set.rows), layout) and set.rows.count(row => is_newborn(row)) == 1
+    }
+  }
+
   sets = written.map(set => arrange_survival(set, layout, calendar.step))
   Timeline {
     years: check_years(:survival, written, calendar, is_interpolated),
