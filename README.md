@@ -1,18 +1,23 @@
 # cohort
 
-Projects a population by age and sex from fertility, survival and migration figures, and checks
-that every period's totals balance.
+This program helps a planner to answer questions such as how many children and retirees a county
+will have in thirty years. You give it four CSV tables: today's population by age and sex, birth
+rates, survival and migration. It moves the population forward one period at a time, and prints the
+people, births, deaths and migration of each. It checks that every period's totals add up, and if a
+table or a period is wrong, it says why and prints no figures.
 
 ## Running it
-Build it with `stet build`, which writes tmp/main. This counts the children and retirees of the
-invented county in example/ over thirty years:
+Run these two commands in the project's folder. The first builds the program as tmp/main. The second
+counts the children and retirees of the invented county in example/, over six periods of five years.
 
+    stet build
     tmp/main --population example/population.csv --fertility example/fertility.csv \
       --survival example/survival.csv --migration example/migration.csv \
       --girl-share 0.488 --step 5 --periods 6 --tolerance 2 \
       --start-year 2025 --split-at 15 --split-at 65
 
-It prints the population by age and sex at the start and after each period, and then the totals:
+It prints the population by age and sex at the start and after each period, and then the totals.
+Some rows are left out here:
 
     year       age  female    male   total
     …
@@ -25,9 +30,13 @@ It prints the population by age and sex at the start and after each period, and 
     …
          6  2050  2055   96,505   4,397   7,289        805   94,418          0
 
-The last line of options isn't required. Without `--split-at`, every band is shown. `--csv ages` or
-`--csv totals` prints one of the two tables as CSV, `--csv assumptions` prints the figures that each
-period used, and `--help` lists all the options.
+So in 2055 the county has 14,253 children and 22,682 retirees. The first period is out by one person
+because its figures are rounded for printing, which `--tolerance 2` allows.
+
+The last line of options isn't required. Without `--start-year`, years count from 0. Without
+`--split-at`, every age band is shown, and an age that you give it has to be the first of a band.
+`--csv ages` or `--csv totals` prints one of the two tables as CSV, `--csv assumptions` prints the
+figures that each period used, and `--help` lists all the options.
 
 Only `--split-at` and `--interpolate` may be repeated. Any other option that takes a value is
 refused if it's given twice, even with the same value. So if you have two migration tables, add them
@@ -42,13 +51,8 @@ up into one.
 | 141 | The program that was reading the output, such as `head`, stopped early. |
 
 ## The tables
-Each is a CSV file with a header, and a row for each age band. It may be saved as UTF-8, UTF-16 or
-Windows-1252, which is Excel's plain CSV. A file is read as UTF-16 if it starts with that encoding's
-byte-order mark, in either order, or else as UTF-8 if it's valid, or else as Windows-1252. One that
-can't be read that way is refused as damaged.
-
-Each of LF, CR LF and CR ends one line, in any mix. A message's line number counts them all, even
-inside a quoted cell.
+Each table is a CSV file with a header, and a row for each age band. Its rows and columns may come
+in any order.
 
 | Table | Columns | What the figures are |
 |-|-|-|
@@ -61,12 +65,15 @@ A band is written `5-9`, `5 to 9` (which a spreadsheet won't turn into a date), 
 includes both ends. All four tables must have the same bands. These start at 0, have no gaps or
 overlaps, and are each `--step` years wide, except for the oldest, which is open-ended.
 
-A birth rate above 1 is refused in any band, since it's likely to be per 1,000 women. The limit is
-on a year, not a step, and the units aren't guessed. A wrong rate within the limit can't be noticed:
-0.2 per 1,000, written as 0.2, is projected as 200 per 1,000.
+A birth rate above 1 is refused in any band, since it's likely to be per 1,000 women. That applies
+to a year's rate, however long the step is.
 
-The last line of a file needn't have a line end. So a file that's cut off inside its last number
-can't be told from a good one, and is accepted with the digits that are left.
+A file may be saved as UTF-8, UTF-16 or Windows-1252, which is Excel's plain CSV. It's read as
+UTF-16 if it starts with that encoding's byte-order mark, in either order, or else as UTF-8 if it's
+valid, or else as Windows-1252. One that can't be read that way is refused as damaged.
+
+Each of LF, CR LF and CR ends one line, in any mix, and the last line needn't have a line end. A
+message's line number counts them all, even inside a quoted cell.
 
 ### Notes of several lines
 Other columns are ignored, and a quoted cell in one may run over several lines. But two stray
@@ -75,14 +82,6 @@ tables, **a line that begins inside a quoted cell is refused if it looks like a 
 one if, cut at every comma, it has as many pieces as the header has cells, and the piece under `age`
 reads as a band or `newborn`. The message names the file and the first such line.
 
-This rule only goes by how a line looks, so it can be wrong either way:
-- A swallowed row isn't noticed if it has a cell too few, a comma too many or a mistyped age. If all
-  of a set's rows are like that, the set is lost without a word. The line on which a quote opens
-  isn't judged, though the quote takes the rest of it.
-- A true note is refused if one of its lines looks like a row. That includes its last line, with the
-  cells that follow it, so a note of several lines in the first column usually is. Put such notes
-  in the last column.
-
 ## Figures that change over the years
 The fertility, survival and migration tables may each have a `from_year` column, on the calendar of
 `--start-year`. Its cells are digits, with an optional minus sign. A table without it applies
@@ -90,8 +89,7 @@ throughout, and the population table ignores it.
 
 A heading that's nearly `from_year` is refused in those three tables. That's any other heading that
 spells `fromyear`, in any case, once all but the letters a to z and the digits are left out, such as
-`From Year`, or `from_year` with a no-break space after it. **Other headings, such as `year`, are
-ignored,** so a set under one of those applies throughout. The population table ignores them all.
+`From Year`, or `from_year` with a no-break space after it.
 
 - Rows with the same year are a set. They may come in any order, and each table has its own years.
 - Each set has to be a whole, good table, with its own `newborn` row for survival, even if no period
@@ -162,64 +160,84 @@ The program prints as few decimal places as are sure to meet the tolerance: none
 for 0.2, and so on, up to six for 0. If you ask for fewer with `--decimals`, a period may miss the
 tolerance, which stops the run. Rounding is never carried into the next period.
 
-## What's proved, and what's tested
-Proved, for all inputs:
-- **Tables.** The four tables are accepted exactly when they follow the rules above: each has its
-  columns, full rows and allowed years, and every set has one row for each band (and one for
-  newborns' survival), with figures in range. The population, and each set's migration without its
-  signs, may come to a trillion at most. Every age belongs to one band. Each figure is taken from
-  its own table, year, band and sex, whatever the order of the rows and columns. A table is
-  refused for any heading that's found to be nearly `from_year`, unless it's the population's, and
-  for any line inside a quote that's found to look like a row. Finding them is only tested.
-- **Changing figures.** Each period's figures come from the latest set at or before its first year,
-  or, for just the tables that you interpolate, from the formula above. An interpolated figure is
-  never outside the two that it came from, and interpolated migration stays within a trillion. The
-  rest of this list holds however the figures change.
-- **Variants.** Each period is projected from those figures, with just the birth rates multiplied by
-  the factor and rounded as above. A factor of 1 changes no rate, one below it raises none, one
-  above it lowers none, and at 0 nobody is born. Which tables are accepted doesn't depend on it.
-- **Birth rates.** Nothing is projected from a rate above 1, as written or as scaled, and no period
-  has more births than one a year for each woman who started it.
-- **Periods.** Every band of both sexes, and the births, deaths and migration, are those that "What
-  a step assumes" gives, from the population that the period before ended with. Each product is
-  rounded to a millionth of a person. Every period balances exactly, and ends with the sum of its
-  groups. Deaths are never negative, or more than the people who were there or were born.
-- **Stops.** Apart from missing the tolerance, a projection stops for just three reasons: a scaled
-  rate would be above 1, a group would be negative, or the births or the people would pass a
-  trillion. It stops in the first such period, and finds the right group and number, with people
-  counted to millionths. Projecting tables that were accepted never overflows or panics.
-- **The tolerance.** The totals that are checked are the period's own, rounded, and they pass
-  exactly when they add up within the tolerance. They always pass at the decimal places that the
-  program chooses. No table is printed until every period has passed.
-- **Groups.** The `--split-at` groups start at birth and at just the ages that were asked for, and
-  cover every age once. Each has the people of just the bands within its ages. An age is refused
-  only if no band starts at it.
-- **Encodings.** A file's encoding is chosen as above, and all of the file becomes text, with no
-  character dropped or added. It's refused as damaged only if it isn't valid in that encoding.
-- **The command** reads the whole of the file that each table's option names, and projects just
-  those tables for the periods that were asked for. It checks every period at your tolerance and
-  decimal places. Any table that it lays out is made from that projection's own groups, checked
-  totals or assumptions. It fails only for one of the reasons above, or if it can't use an option,
-  read a file or write its output.
+## Limits
+**Some mistakes in a table aren't noticed.**
+- The units of a birth rate aren't guessed. A rate of 0.2 per 1,000, written as 0.2, is projected as
+  200 per 1,000.
+- A thousands separator can get through. `1.290` is read as 1.29, and `1,290` can spill into an
+  empty note column, so that `85+,1,290,730` is 1 woman, 290 men and the note `730`.
+- A file that's cut off inside its last number is accepted with the digits that are left. One that's
+  cut off between two sets is accepted too, and its last set then holds. `--csv assumptions` shows
+  what was used.
+- The population is taken as that of `--start-year`, whatever year a column gives.
+- In the other tables, a heading such as `year`, which isn't nearly `from_year`, is ignored. A set
+  under it applies throughout.
 
-These are only tested:
-- Reading the options, refusing one that's repeated, and passing them on to the code that loads the
-  tables.
-- Splitting a file into rows and cells, and reading a cell as a band, a number, a year or the word
-  `newborn`. The proofs take those answers as given. Generated tables are written in the allowed
-  ways and read back, and damaged ones are tried too. Generated text has to give the same rows, or
-  the same fault on the same line, with any mix of line ends.
-- Which headings spell `fromyear`, which lines begin inside a quote, and which of those look like a
-  row. Headings are generated with stray characters, and tables with ditto marks on any rows.
-- Which sign or letter each of Windows-1252's bytes from 0x80 to 0x9F stands for. Every byte is
-  tried, and generated tables have to give the same output or message in each encoding.
-- Printing: that the tables you asked for are printed, and in full, with the right labels, years,
-  digits, columns and sum of the two sexes. The whole output is compared with a plain model on
-  generated counties, with steady, changing and scaled figures.
-- Each failure's message and exit code, including the line, period or group that it names.
-- That reading, grouping, checking the tolerance and printing don't panic. Their sums and indexes
-  are checked at run time, and are tested on the largest totals.
+**The rule about quotes only goes by how a line looks,** so it can be wrong either way.
+- A swallowed row isn't noticed if it has a cell too few, a comma too many or a mistyped age. If all
+  of a set's rows are like that, the set is lost without a word. The line on which a quote opens
+  isn't judged, though the quote takes the rest of it.
+- A true note is refused if one of its lines looks like a row. That includes its last line, with the
+  cells that follow it, so a note of several lines in the first column usually is. Put such notes
+  in the last column.
 
-The formulas in the claims could be wrong in the same way as the code, so a step is also compared
-with one that was worked by hand, and with a separate model. Memory isn't limited: it grows with the
-output.
+**The output and the size of a run have limits too.**
+- Each figure is rounded by itself, so the printed ages can miss a period's total by far more than
+  the tolerance. With 101 bands, they have added up to 2,019 against a total of 1,980. More
+  `--decimals` narrows that.
+- The population table, each set of migration without its signs, a period's births and a period's
+  end may each come to a trillion people at most.
+- `--periods` has no upper limit, but every period is held in memory until the last is checked. With
+  101 bands, 1,000 periods take about 30 MB, and 10,000 about 300 MB, or 500 MB with
+  `--csv assumptions`.
+- `--help` exits with 101, and not 3, if its output can't be written.
+
+## What's proved, and what's only tested
+When something is proved, the compiler has checked that it holds for every possible input. When it's
+only tested, it has been tried on examples, many of them made up at random. `stet prove` checks the
+proofs, and `stet test --scripts` runs the tests.
+
+### What's proved
+- **Good tables are accepted, and bad ones are refused,** by the rules above for columns, bands,
+  years and the range of each figure. Every age belongs to one band, and each figure is taken from
+  its own table, year, band and sex. Reading the text of a cell is only tested.
+- **No character of a file is dropped or added** when it's decoded, and it's only called damaged if
+  it isn't valid in its encoding.
+- **Each period uses the right figures.** They come from the latest set, or from the straight line
+  between two sets if you interpolate that table. An interpolated figure is never outside those two.
+- **A variant changes just the birth rates,** by your factor. A factor of 1 changes no rate, a lower
+  one raises none, a higher one lowers none, and at 0 nobody is born.
+- **Nothing is projected from a birth rate above 1,** as written or as scaled. No period has more
+  births than one a year for each woman who started it.
+- **Each period follows from the one before,** just as "What a step assumes" says, to a millionth of
+  a person. No group is negative, and deaths are never below zero or above the people who were there
+  or were born.
+- **Every period adds up.** It does so exactly before rounding. No table is printed unless every
+  period's rounded totals are within your tolerance, and they always are unless you ask for fewer
+  decimal places.
+- **A projection only stops for a true reason.** Apart from the tolerance, those are a scaled rate
+  above 1, a negative group, and more than a trillion births or people. It stops in the first such
+  period, and finds the right group and number. Projecting accepted tables never crashes.
+- **The `--split-at` groups count everyone once.** They start at birth and at just the ages that you
+  asked for, and each has the people of its own bands.
+- **The command puts these parts together rightly.** It reads the whole of each file that you name,
+  projects those tables for the periods that you asked for, and makes its output from that
+  projection. It only refuses a run for a reason above, or if it can't use an option, read a file or
+  write its output.
+
+### What's only tested
+- The tests check how the options are read, and that a repeated one is refused.
+- They check how a file is cut into rows and cells, and how a cell is read as a band, a number, a
+  year or the word `newborn`. The proofs take those answers as given.
+- A table is proved to be refused once a swallowed row, or a heading that's nearly `from_year`, is
+  found in it. Finding them is only tested.
+- The tests try each of Windows-1252's special characters, and check that a table gives the same
+  answer in each encoding and with any line ends.
+- They compare the whole of what's printed, with its labels, years, digits and columns, with what a
+  separate, simple model prints.
+- They check each message and exit code, and which of several faults is reported.
+- They check that reading, grouping, checking the tolerance and printing don't crash, on damaged
+  tables and on the largest totals.
+
+A proof could have the same mistake in a formula as the code does. So the tests also compare a step
+with one that was worked by hand, and with a separate model.
