@@ -6,8 +6,8 @@ import ./village
 
 fn in_steps_of(step: Years) -> Calendar { Calendar { start_year: 0, step } }
 
-fn edited(kind: Kind, change: fn(Str) -> Text) -> Sources {
-  var sources = village.sources()
+fn edited(take given: Sources, kind: Kind, change: fn(Str) -> Text) -> Sources {
+  var sources = given
   match kind {
     :population => sources.population = change(sources.population)
     :fertility => sources.fertility = change(sources.fertility)
@@ -18,12 +18,13 @@ fn edited(kind: Kind, change: fn(Str) -> Text) -> Sources {
   sources
 }
 
-fn problem(kind: Kind, from: Str, to: Str) -> Text {
-  _ = load(edited(kind, text => text.replace(from, to)), in_steps_of(20), 0.4) catch e {
-    return "{e.kind.name}: {e.message}"
-  }
-
+fn problem_in(sources: Sources) -> Text {
+  _ = load(sources, in_steps_of(20), 0.4) catch e { return "{e.kind.name}: {e.message}" }
   "none"
+}
+
+fn problem(kind: Kind, from: Str, to: Str) -> Text {
+  problem_in(edited(village.sources(), kind, text => text.replace(from, to)))
 }
 
 test "each figure lands in its place" {
@@ -108,7 +109,7 @@ test "a table may hold a trillion people, and no more" {
 }
 
 test "a damaged table is refused or projected, without a panic" (kind: Kind, at: u8, byte: u8?) {
-  sources = edited(kind, text => {
+  sources = edited(village.sources(), kind, text => {
     var bytes = copy text.bytes
     index = Int(at) % bytes.size
     if byte is some(new) { bytes[index] = new } else { bytes.truncate(index) }
@@ -120,8 +121,55 @@ test "a damaged table is refused or projected, without a panic" (kind: Kind, at:
 }
 
 test "a fault in any table's bands is reported before a figure that's out of range" {
-  var sources = edited(:migration, text => text.replace("20-39", "21-39"))
+  var sources = edited(village.sources(), :migration, text => text.replace("20-39", "21-39"))
   sources.fertility = sources.fertility.replace("0.05", "50")
   sources.survival = sources.survival.replace("0.5", "50")
   expect load(sources, in_steps_of(20), 0.4) fails TableError { kind: :migration, .. }
+}
+
+// Slips in the village's tables, in the order that they're reported.
+table Slip          | kind: Kind  | from: Str      | to: Str {
+  population_bands  | :population | "20-39"        | "21-39"
+  population_number | :population | "110"          | "many"
+  population_size   | :population | "250"          | "2e12"
+  fertility_bands   | :fertility  | "20-39"        | "21-39"
+  fertility_years   | :fertility  | "year"         | "from_year"
+  survival_bands    | :survival   | "20-39"        | "21-39"
+  survival_newborn  | :survival   | "40+"          | "newborn,1,1\n20,40+"
+  survival_years    | :survival   | "year"         | "from_year"
+  migration_bands   | :migration  | "20-39"        | "21-39"
+  migration_number  | :migration  | "0-19,0,0"     | "0-19,0,few"
+  migration_size    | :migration  | "-5"           | "-2e12"
+  migration_years   | :migration  | "year"         | "from_year"
+  negative_women    | :population | "300"          | "-300"
+  negative_men      | :population | "190"          | "-190"
+  rate_number       | :fertility  | "0-19,0"       | "0-19,none"
+  rate_range        | :fertility  | "0.05"         | "50"
+  newborn_girls     | :survival   | "newborn,0.9"  | "newborn,90"
+  women_surviving   | :survival   | "0.5"          | "50"
+  newborn_boys      | :survival   | "0.8\n20,0-19" | "80\n20,0-19"
+  men_surviving     | :survival   | "0.7"          | "70"
+}
+
+// Each table gets a column with the year 20, which is too late but is ignored under this heading.
+fn problem_with(slips: [Slip]) -> Text {
+  var sources = village.sources()
+  for kind in Kind.all {
+    sources = edited(sources, kind, text => "year,{text.trim().replace("\n", "\n20,")}\n")
+  }
+
+  for slip in reverse slips {
+    sources = edited(sources, slip.kind, text => text.replace(slip.from, slip.to))
+  }
+
+  problem_in(sources)
+}
+
+test "faults are reported in a fixed order" {
+  at = each(0..Slip.all.size)
+  alone = problem_with([Slip.all[at]])
+  expect alone.starts_with("{Slip.all[at].kind.name}: ")
+  for later in Slip.all[at + 1..] {
+    expect problem_with([later]) != alone and problem_with([Slip.all[at], later]) == alone
+  }
 }
