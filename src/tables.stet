@@ -1,17 +1,13 @@
 // Reads one of the planner's CSV tables: a header, and then a row for each age band in any order.
 // A table with a from_year column has a set of those rows for each of its years.
-import csv
 import ./bands { Band, Years }
 import ./numbers { Fraction, Headcount, People, Rate, Ratio }
+import ./records { Record }
 
 pub type Kind = population | fertility | survival | migration
 
 // `year` names the set that's at fault. A bad cell only has its line.
 pub data TableError { kind: Kind, year: Int? = none, line: Int? = none, message: Text }
-
-// A row as it's written in the file, without the spaces around its cells. If it runs on past line
-// `number`, `later_lines` has the whole of each further line. Those all begin inside a quoted cell.
-pub data Line { number: Int, cells: List<Text>, later_lines: List<Text> }
 
 pub data Cell { kind: Kind, line: Int, column: Text, text: Text }
 
@@ -99,92 +95,29 @@ fn Cell.year(self) -> Int {
   parse_year(@text) else fail @is_not("a year, such as 2025 or -10")
 }
 
-// Walks through a file's lines, each of which ends in LF, CR LF or CR. `rest` starts at `number`.
-data Cursor { rest: Str, number: Int = 1 }
-
-const line_breaks = ascii_set("\r\n")
-
-fn Cursor.line(self) -> Str { @rest[..(@rest.find_in(line_breaks) else @rest.size)] }
-
-// Moves to the next line, and returns the line end that it passed.
-fn Cursor.advance(edit self) -> Str {
-  at = @line().size
-  next = if @rest[at..].starts_with("\r\n") { at + 2 } else { at + 1 }
-  end = @rest[at..next]
-  @rest = @rest[next..]
-  @number += 1
-  end
-}
-
-// Makes the row that starts on line `number`, from cells that have LF for each of its line ends.
-fn Cursor.row_at(edit self, number: Int, row: [Text]) -> Line {
-  var later_lines = List<Text>()
-  cells = row.map(cell => {
-    if not cell.has('\n') { return Text(cell.trim()) }
-    while @number < number { _ = @advance() }
-
-    // A message shows a cell as it was written, so it gets its own line ends back.
-    var written = ""
-    for at, part in cell.split('\n') {
-      if at > 0 {
-        written.add(@advance())
-        later_lines.push(@line())
-      }
-
-      written.add(part)
-    }
-
-    Text(written.trim())
-  })
-
-  Line { number, cells, later_lines }
-}
-
-// Returns the rows that aren't blank, starting with the header.
-pub fn split_lines(kind: Kind, text: Str) -> List<Line> {
-  // The CSV reader doesn't count every CR as a line end, so it's only given LF.
-  with_lf = text.replace("\r\n", "\n").replace("\r", "\n")
-
-  // A stray quote stays in its cell, so it's still refused in an age or a figure.
-  leniency = csv.Leniency { quotes: :allow_stray, trim_around_quotes: true }
-  strict = csv.repair(with_lf, ',', leniency)
-  var reader = csv.reader(strict, ','), cursor = Cursor { rest: text }, lines = List<Line>()
-  {
-    while reader.next() {
-      // A spreadsheet exports an empty row as a line of commas.
-      if reader.row.all(cell => cell.is_blank()) { continue }
-      lines.push(cursor.row_at(reader.line, reader.row))
-    }
-  } catch csv.ParseError(e) {
-    fail TableError { kind, line: e.line, message: "{e.kind.message()}" }
-  }
-
-  lines
-}
-
-spec fn is_headed(header: Line, at: Int, column: Str) -> Bool {
+spec fn is_headed(header: Record, at: Int, column: Str) -> Bool {
   0 <= at < header.cells.size and header.cells[at].lower_ascii() == column
 }
 
-spec fn has_one_column(header: Line, column: Str) -> Bool {
+spec fn has_one_column(header: Record, column: Str) -> Bool {
   any at in 0..header.cells.size { is_only_column(header, at, column) }
 }
 
-spec fn is_only_column(header: Line, at: Int, column: Str) -> Bool {
+spec fn is_only_column(header: Record, at: Int, column: Str) -> Bool {
   is_headed(header, at, column)
     and every other in 0..header.cells.size { other == at or not is_headed(header, other, column) }
 }
 
 // The header has each of the columns once, and each row has a cell for each heading.
-spec fn has_columns(lines: [Line], columns: [Str]) -> Bool {
-  lines.size > 0
-    and has_one_column(lines[0], "age")
-    and every column in columns { has_one_column(lines[0], column) }
-    and every at in 1..lines.size { lines[at].cells.size == lines[0].cells.size }
+spec fn has_columns(written: [Record], columns: [Str]) -> Bool {
+  written.size > 0
+    and has_one_column(written[0], "age")
+    and every column in columns { has_one_column(written[0], column) }
+    and every at in 1..written.size { written[at].cells.size == written[0].cells.size }
 }
 
 // The population table ignores a column of years.
-spec fn is_dated(kind: Kind, header: Line) -> Bool {
+spec fn is_dated(kind: Kind, header: Record) -> Bool {
   kind is not :population and any at in 0..header.cells.size { is_headed(header, at, "from_year") }
 }
 
@@ -194,50 +127,50 @@ fn spells_from_year(heading: Str) -> Bool {
 }
 
 // No column that's meant to hold the years is ignored, except in the population table.
-spec fn heeds_years(kind: Kind, header: Line) -> Bool {
+spec fn heeds_years(kind: Kind, header: Record) -> Bool {
   kind is :population or every at, heading in header.cells {
     if spells_from_year(heading) { is_headed(header, at, "from_year") }
   }
 }
 
-spec fn has_year(header: Line, line: Line) -> Bool {
-  every at, text in line.cells {
+spec fn has_year(header: Record, record: Record) -> Bool {
+  every at, text in record.cells {
     if is_headed(header, at, "from_year") { parse_year(text) is not none }
   }
 }
 
 // If the table has a column of years, it has just one, with a year in each row.
-spec fn has_good_years(kind: Kind, lines: [Line]) -> Bool {
-  if lines.size > 0 and is_dated(kind, lines[0]) {
-    has_one_column(lines[0], "from_year")
-      and every at in 1..lines.size { has_year(lines[0], lines[at]) }
+spec fn has_good_years(kind: Kind, written: [Record]) -> Bool {
+  if written.size > 0 and is_dated(kind, written[0]) {
+    has_one_column(written[0], "from_year")
+      and every at in 1..written.size { has_year(written[0], written[at]) }
   } else {
     true
   }
 }
 
-// `year` is what this line has under from_year, or none if the table has no years.
-spec fn is_year_of(year: Int?, kind: Kind, header: Line, line: Line) -> Bool {
+// `year` is what this record has under from_year, or none if the table has no years.
+spec fn is_year_of(year: Int?, kind: Kind, header: Record, record: Record) -> Bool {
   if not is_dated(kind, header) { return year is none }
-  year is not none and every at, text in line.cells {
+  year is not none and every at, text in record.cells {
     if is_headed(header, at, "from_year") { parse_year(text) == year }
   }
 }
 
-// `cell` is what this line has under the heading `column`, wherever that is in the header.
-spec fn is_under(cell: Cell, column: Str, header: Line, line: Line) -> Bool {
-  cell.line == line.number and cell.column == column and every at, text in line.cells {
+// `cell` is what this record has under the heading `column`, wherever that is in the header.
+spec fn is_under(cell: Cell, column: Str, header: Record, record: Record) -> Bool {
+  cell.line == record.first_line and cell.column == column and every at, text in record.cells {
     if is_headed(header, at, column) { cell.text == text }
   }
 }
 
-spec fn is_read_from(row: Row, columns: [Str], header: Line, line: Line) -> Bool {
-  is_under(row.age, "age", header, line)
+spec fn is_read_from(row: Row, columns: [Str], header: Record, record: Record) -> Bool {
+  is_under(row.age, "age", header, record)
     and row.figures.size == columns.size
-    and every at, column in columns { is_under(row.figures[at], column, header, line) }
+    and every at, column in columns { is_under(row.figures[at], column, header, record) }
 }
 
-fn find_column(kind: Kind, header: Line, column: Str) -> Size {
+fn find_column(kind: Kind, header: Record, column: Str) -> Size {
   claim succeeds == has_one_column(header, column)
   claim if succeeds { is_only_column(header, result, column) }
 
@@ -246,25 +179,25 @@ fn find_column(kind: Kind, header: Line, column: Str) -> Size {
     else fail TableError { kind, message: "the header has no column called {column}" }
 
   if headings[at + 1..].any(heading => heading == column) {
-    fail TableError { kind, line: header.number, message: "two columns are called {column}" }
+    fail TableError { kind, line: header.first_line, message: "two columns are called {column}" }
   }
 
   at
 }
 
-fn check_year_headings(kind: Kind, header: Line) {
+fn check_year_headings(kind: Kind, header: Record) {
   claim succeeds == heeds_years(kind, header)
 
   if kind is :population { return }
   for heading in header.cells {
     if spells_from_year(heading) and heading.lower_ascii() != "from_year" {
       message = "the heading \"{heading}\" should be from_year, with nothing else in it"
-      fail TableError { kind, line: header.number, message }
+      fail TableError { kind, line: header.first_line, message }
     }
   }
 }
 
-fn find_year_column(kind: Kind, header: Line) -> Size? {
+fn find_year_column(kind: Kind, header: Record) -> Size? {
   claim succeeds == (not is_dated(kind, header) or has_one_column(header, "from_year"))
   claim if succeeds { (result is not none) == is_dated(kind, header) }
   claim if succeeds and result is some(at) { is_only_column(header, at, "from_year") }
@@ -277,7 +210,7 @@ fn find_year_column(kind: Kind, header: Line) -> Size? {
 }
 
 // Whether a line that's cut at every comma has a piece for each heading, and an age under "age".
-fn looks_like_row(text: Str, header: Line) -> Bool {
+fn looks_like_row(text: Str, header: Record) -> Bool {
   pieces = text.split(',').list()
   if pieces.size != header.cells.size { return false }
   age_at = header.cells.find_where(heading => heading.lower_ascii() == "age") else return false
@@ -285,80 +218,80 @@ fn looks_like_row(text: Str, header: Line) -> Bool {
   bands.parse(age) is not none or says_newborn(age)
 }
 
-spec fn swallows_no_row(lines: [Line]) -> Bool {
-  every line in lines {
-    every text in line.later_lines { not looks_like_row(text, lines[0]) }
+spec fn swallows_no_row(written: [Record]) -> Bool {
+  every record in written {
+    every text in record.quoted_lines { not looks_like_row(text, written[0]) }
   }
 }
 
 // Two stray quotes are good CSV, but make one cell of all the rows between them.
-fn check_quotes(kind: Kind, lines: [Line]) {
-  claim succeeds == swallows_no_row(lines)
+fn check_quotes(kind: Kind, written: [Record]) {
+  claim succeeds == swallows_no_row(written)
 
-  for line in lines {
-    if line.later_lines.find_where(text => looks_like_row(text, lines[0])) is some(at) {
+  for record in written {
+    if record.quoted_lines.find_where(text => looks_like_row(text, written[0])) is some(at) {
       message = "this line looks like a row, but a quote has swallowed it"
-      fail TableError { kind, line: line.number + 1 + at, message }
+      fail TableError { kind, line: record.first_line + 1 + at, message }
     }
   }
 }
 
 // Returns each row's year, its age and its cells in `columns`. Other columns are ignored.
 pub fn read_rows(kind: Kind, text: Str, columns: [Str]) -> List<Row> {
-  claim if split_lines(kind, text) returns written {
+  claim if records.split(kind, text) returns given {
     succeeds
-      == (has_columns(written, columns)
-        and swallows_no_row(written)
-        and heeds_years(kind, written[0])
-        and has_good_years(kind, written))
+      == (has_columns(given, columns)
+        and swallows_no_row(given)
+        and heeds_years(kind, given[0])
+        and has_good_years(kind, given))
   } else {
     fails
   }
 
   // No row is lost or repeated, and each figure comes from its own row and column.
   claim if succeeds {
-    split_lines(kind, text) returns written
-      and result.size == written.size - 1
-      and every at, row in result { is_read_from(row, columns, written[0], written[at + 1]) }
-      and every at, row in result { is_year_of(row.year, kind, written[0], written[at + 1]) }
+    records.split(kind, text) returns given
+      and result.size == given.size - 1
+      and every at, row in result { is_read_from(row, columns, given[0], given[at + 1]) }
+      and every at, row in result { is_year_of(row.year, kind, given[0], given[at + 1]) }
   }
 
-  lines = split_lines(kind, text)
-  header = lines.first()
+  written = records.split(kind, text)
+  header = written.first()
     else fail TableError { kind, message: "the header has no column called age" }
   age_at = find_column(kind, header, "age")
-  check_quotes(kind, lines)
+  check_quotes(kind, written)
   places = columns.map(column => find_column(kind, header, column))
   year_at = find_year_column(kind, header)
   check_year_headings(kind, header)
 
   var rows = List<Row>()
-  for done, line in lines[1..] {
+  for done, record in written[1..] {
     invariant rows.size == done
-    invariant every at, row in rows { is_read_from(row, columns, header, lines[at + 1]) }
-    invariant every at in 1..=done { lines[at].cells.size == header.cells.size }
-    invariant every at, row in rows { is_year_of(row.year, kind, header, lines[at + 1]) }
+    invariant every at, row in rows { is_read_from(row, columns, header, written[at + 1]) }
+    invariant every at in 1..=done { written[at].cells.size == header.cells.size }
+    invariant every at, row in rows { is_year_of(row.year, kind, header, written[at + 1]) }
     invariant if year_at is not none {
-      every at in 1..=done { has_year(header, lines[at]) }
+      every at in 1..=done { has_year(header, written[at]) }
     }
 
-    if line.cells.size != header.cells.size {
+    if record.cells.size != header.cells.size {
       message = "a row has a different number of cells than the header"
-      fail TableError { kind, line: line.number, message }
+      fail TableError { kind, line: record.first_line, message }
     }
 
     year: Int? = if year_at is some(at) {
-      Cell { kind, line: line.number, column: "from_year", text: line.cells[at] }.year()
+      Cell { kind, line: record.first_line, column: "from_year", text: record.cells[at] }.year()
     } else {
       none
     }
 
-    age = Cell { kind, line: line.number, column: "age", text: line.cells[age_at] }
+    age = Cell { kind, line: record.first_line, column: "age", text: record.cells[age_at] }
     figures = List.filled_by(columns.size, at => Cell {
       kind,
-      line: line.number,
+      line: record.first_line,
       column: columns[at],
-      text: line.cells[places[at]],
+      text: record.cells[places[at]],
     })
 
     rows.push(Row { year, age, figures })
