@@ -4,7 +4,8 @@ import ./cohorts
 import ./numbers { Factor, Fraction, Headcount, People, Rate, max_people }
 import ./outlooks { Migration, Outlook, Survival }
 import ./projection { Population }
-import ./tables { Kind, Row, RowSet, Table, TableError, has_bands, people_in, ratio_in, row_for }
+import ./sheets { RowSet, Table, arrange, are_in_order, has_bands, read_sets, row_for }
+import ./tables { Kind, Row, TableError, people_in, ratio_in }
 import ./timelines { Calendar, Timeline }
 
 // The text of each table.
@@ -35,7 +36,7 @@ fn arrange_to_match(kind: Kind, year: Int?, rows: [Row], population: [Band], ste
   claim succeeds == has_bands(rows, population)
   claim if succeeds { is_arranged(result, rows, population) }
 
-  sheet = tables.arrange(kind, rows, step, year)
+  sheet = arrange(kind, rows, step, year)
   if sheet.bands != population {
     // Both tables fit the step, so they can only differ in where they end.
     own = sheet.bands[sheet.bands.size - 1].label()
@@ -354,7 +355,7 @@ spec fn are_years_of(years: [Int], sets: [RowSet], calendar: Calendar) -> Bool {
 }
 
 fn check_years(kind: Kind, sets: [RowSet], calendar: Calendar, is_interpolated: Bool) -> List<Int> {
-  proved require tables.are_in_order(sets)
+  proved require are_in_order(sets)
   claim succeeds == are_well_timed(sets, calendar, is_interpolated)
   claim if succeeds { are_years_of(result, sets, calendar) }
 
@@ -384,7 +385,7 @@ spec fn is_fertility_table(
   is_interpolated: Bool,
 ) -> Bool {
   opaque
-  tables.read_sets(:fertility, text, ["annual_rate"]) returns sets
+  read_sets(:fertility, text, ["annual_rate"]) returns sets
     and every set in sets { is_good_fertility(set.rows, layout) }
     and are_well_timed(sets, calendar, is_interpolated)
 }
@@ -396,7 +397,7 @@ spec fn is_survival_table(
   is_interpolated: Bool,
 ) -> Bool {
   opaque
-  tables.read_sets(:survival, text, sexes) returns sets
+  read_sets(:survival, text, sexes) returns sets
     and every set in sets { is_good_survival(set.rows, layout) }
     and are_well_timed(sets, calendar, is_interpolated)
 }
@@ -408,7 +409,7 @@ spec fn is_migration_table(
   is_interpolated: Bool,
 ) -> Bool {
   opaque
-  tables.read_sets(:migration, text, sexes) returns sets
+  read_sets(:migration, text, sexes) returns sets
     and every set in sets { is_good_migration(set.rows, layout) }
     and are_well_timed(sets, calendar, is_interpolated)
 }
@@ -428,14 +429,14 @@ fn read_fertility(
   }
 
   claim if succeeds {
-    tables.read_sets(:fertility, text, ["annual_rate"]) returns given
+    read_sets(:fertility, text, ["annual_rate"]) returns given
       and are_years_of(result.years, given, calendar)
       and result.sets.size == given.size
       and result.is_interpolated == is_interpolated
       and every at, set in given { is_arranged(result.sets[at], set.rows, layout) }
   }
 
-  written = tables.read_sets(:fertility, text, ["annual_rate"])
+  written = read_sets(:fertility, text, ["annual_rate"])
 
   // A good table gets past both of the checks below.
   prove if is_fertility_table(text, layout, calendar, is_interpolated) {
@@ -478,14 +479,14 @@ fn read_survival(
   }
 
   claim if succeeds {
-    tables.read_sets(:survival, text, sexes) returns given
+    read_sets(:survival, text, sexes) returns given
       and are_years_of(result.years, given, calendar)
       and result.sets.size == given.size
       and result.is_interpolated == is_interpolated
       and every at, set in given { is_arranged_survival(result.sets[at], set.rows, layout) }
   }
 
-  written = tables.read_sets(:survival, text, sexes)
+  written = read_sets(:survival, text, sexes)
 
   // A good table gets past both of the checks below.
   prove if is_survival_table(text, layout, calendar, is_interpolated) {
@@ -528,14 +529,14 @@ fn read_migration(
   }
 
   claim if succeeds {
-    tables.read_sets(:migration, text, sexes) returns given
+    read_sets(:migration, text, sexes) returns given
       and are_years_of(result.years, given, calendar)
       and result.sets.size == given.size
       and result.is_interpolated == is_interpolated
       and every at, set in given { is_migration_in(result.sets[at], set.rows, layout) }
   }
 
-  written = tables.read_sets(:migration, text, sexes)
+  written = read_sets(:migration, text, sexes)
   sets = written.map(set => migration_of(set, layout, calendar.step))
   Timeline {
     years: check_years(:migration, written, calendar, is_interpolated),
@@ -592,7 +593,7 @@ pub fn load(
   }
 
   claim if succeeds {
-    tables.read_sets(:fertility, sources.fertility, ["annual_rate"]) returns sets
+    read_sets(:fertility, sources.fertility, ["annual_rate"]) returns sets
       and are_years_of(result.outlook.fertility.years, sets, calendar)
       and result.outlook.fertility.is_interpolated == interpolated.has(:fertility)
       and every at, set in sets {
@@ -601,7 +602,7 @@ pub fn load(
   }
 
   claim if succeeds {
-    tables.read_sets(:survival, sources.survival, sexes) returns sets
+    read_sets(:survival, sources.survival, sexes) returns sets
       and are_years_of(result.outlook.survival.years, sets, calendar)
       and result.outlook.survival.is_interpolated == interpolated.has(:survival)
       and every at, set in sets {
@@ -610,7 +611,7 @@ pub fn load(
   }
 
   claim if succeeds {
-    tables.read_sets(:migration, sources.migration, sexes) returns sets
+    read_sets(:migration, sources.migration, sexes) returns sets
       and are_years_of(result.outlook.migration.years, sets, calendar)
       and result.outlook.migration.is_interpolated == interpolated.has(:migration)
       and every at, set in sets {
@@ -620,7 +621,7 @@ pub fn load(
 
   step = calendar.step
   population_rows = tables.read_rows(:population, sources.population, sexes)
-  population = tables.arrange(:population, population_rows, step)
+  population = arrange(:population, population_rows, step)
   check_size(:population, none, population)
   ages = population.bands
 

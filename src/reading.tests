@@ -1,6 +1,7 @@
 // Helpers for the tests that read one table.
 import ./numbers { Headcount }
-import ./tables { arrange, read_rows }
+import ./sheets { arrange, read_sets }
+import ./tables { Kind, read_rows }
 
 // The women of a population table with five-year bands, youngest first.
 pub fn counts(text: Str) -> List<Headcount> {
@@ -12,6 +13,11 @@ pub fn counts(text: Str) -> List<Headcount> {
 pub fn problem(text: Str) -> Text {
   _ = counts(text) catch e { return "{e.line else 0}: {e.message}" }
   "none"
+}
+
+// Each set's year, and the lines of its rows.
+pub fn sets_in(kind: Kind, text: Str) -> List<(Int?, List<Int>)> {
+  read_sets(kind, text, []).map(set => (set.year, set.rows.map(row => row.age.line)))
 }
 
 pub table LineEnd | text: Str {

@@ -1,4 +1,4 @@
-import ./reading { LineEnd, counts, problem }
+import ./reading { LineEnd, counts, problem, sets_in }
 
 test "rows and columns may come in any order" {
   expect counts("female,note,age\n3,x,10+\n1,y,0-4\n2,z,5-9\n") == [1, 2, 3]
@@ -118,22 +118,6 @@ test "only a rate that's too high is blamed on its units" {
     ("1e30", "from 0 to 1: rates are births per woman per year, not per 1,000"),
   )
   expect cell(text).rate() fails TableError { message, .. } and message.ends_with("isn't {wanted}")
-}
-
-// Each set's year, and the lines of its rows.
-fn sets_in(kind: Kind, text: Str) -> List<(Int?, List<Int>)> {
-  read_sets(kind, text, []).map(set => (set.year, set.rows.map(row => row.age.line)))
-}
-
-test "rows with the same year are a set, in any order and however the year is spelled" {
-  text = "age, From_Year\n0,2030\n0,-5\n0, 900\n1+,02030\n0,-0\n1+,-5\n1+,0\n"
-  expect sets_in(each(Kind.fertility, :survival, :migration), text)
-    == [(-5, [3, 7]), (0, [6, 8]), (900, [4]), (2030, [2, 5])]
-}
-
-test "a table with no years is one set" {
-  expect sets_in(:survival, "age,year\n0,2025\n1+,2030\n") == [(none, [2, 3])]
-  expect sets_in(:survival, "age,from_year\n") == [(none, [])]
 }
 
 test "the population table ignores from_year" {
