@@ -1,6 +1,7 @@
 // Reads one of the planner's CSV tables: a header, and then a row for each age band in any order.
 // A table with a from_year column has a set of those rows for each of its years.
 import ./bands { Band }
+import ./columns { has_good_year_heading, has_one_column, is_dated, is_headed }
 import ./numbers { Fraction, Headcount, People, Rate, Ratio }
 import ./records { Record }
 
@@ -89,42 +90,12 @@ fn Cell.year(self) -> Int {
   parse_year(@text) else fail @is_not("a year, such as 2025 or -10")
 }
 
-spec fn is_headed(header: Record, at: Int, column: Str) -> Bool {
-  0 <= at < header.cells.size and header.cells[at].lower_ascii() == column
-}
-
-spec fn has_one_column(header: Record, column: Str) -> Bool {
-  any at in 0..header.cells.size { is_only_column(header, at, column) }
-}
-
-spec fn is_only_column(header: Record, at: Int, column: Str) -> Bool {
-  is_headed(header, at, column)
-    and every other in 0..header.cells.size { other == at or not is_headed(header, other, column) }
-}
-
 // The header has each of the columns once, and each row has a cell for each heading.
-spec fn has_columns(written: [Record], columns: [Str]) -> Bool {
+spec fn has_columns(written: [Record], wanted: [Str]) -> Bool {
   written.size > 0
     and has_one_column(written[0], "age")
-    and every column in columns { has_one_column(written[0], column) }
+    and every column in wanted { has_one_column(written[0], column) }
     and every at in 1..written.size { written[at].cells.size == written[0].cells.size }
-}
-
-// The population table ignores a column of years.
-spec fn is_dated(kind: Kind, header: Record) -> Bool {
-  kind is not :population and any at in 0..header.cells.size { is_headed(header, at, "from_year") }
-}
-
-// Whether a heading spells "fromyear", in any case, once all but a to z and the digits is left out.
-fn spells_from_year(heading: Str) -> Bool {
-  heading.lower_ascii().bytes.filter(byte => byte is 'a'..='z' | '0'..='9') == "fromyear".bytes
-}
-
-// No column that's meant to hold the years is ignored, except in the population table.
-spec fn heeds_years(kind: Kind, header: Record) -> Bool {
-  kind is :population or every at, heading in header.cells {
-    if spells_from_year(heading) { is_headed(header, at, "from_year") }
-  }
 }
 
 spec fn has_year(header: Record, record: Record) -> Bool {
@@ -133,11 +104,10 @@ spec fn has_year(header: Record, record: Record) -> Bool {
   }
 }
 
-// If the table has a column of years, it has just one, with a year in each row.
+// If the table has a column of years, each row has a year in it.
 spec fn has_good_years(kind: Kind, written: [Record]) -> Bool {
   if written.size > 0 and is_dated(kind, written[0]) {
-    has_one_column(written[0], "from_year")
-      and every at in 1..written.size { has_year(written[0], written[at]) }
+    every at in 1..written.size { has_year(written[0], written[at]) }
   } else {
     true
   }
@@ -158,49 +128,10 @@ spec fn is_under(cell: Cell, column: Str, header: Record, record: Record) -> Boo
   }
 }
 
-spec fn is_read_from(row: Row, columns: [Str], header: Record, record: Record) -> Bool {
+spec fn is_read_from(row: Row, wanted: [Str], header: Record, record: Record) -> Bool {
   is_under(row.age, "age", header, record)
-    and row.figures.size == columns.size
-    and every at, column in columns { is_under(row.figures[at], column, header, record) }
-}
-
-fn find_column(kind: Kind, header: Record, column: Str) -> Size {
-  claim succeeds == has_one_column(header, column)
-  claim if succeeds { is_only_column(header, result, column) }
-
-  headings = header.cells.map(cell => cell.lower_ascii())
-  at = headings.find_where(heading => heading == column)
-    else fail TableError { kind, message: "the header has no column called {column}" }
-
-  if headings[at + 1..].any(heading => heading == column) {
-    fail TableError { kind, line: header.first_line, message: "two columns are called {column}" }
-  }
-
-  at
-}
-
-fn check_year_headings(kind: Kind, header: Record) {
-  claim succeeds == heeds_years(kind, header)
-
-  if kind is :population { return }
-  for heading in header.cells {
-    if spells_from_year(heading) and heading.lower_ascii() != "from_year" {
-      message = "the heading \"{heading}\" should be from_year, with nothing else in it"
-      fail TableError { kind, line: header.first_line, message }
-    }
-  }
-}
-
-fn find_year_column(kind: Kind, header: Record) -> Size? {
-  claim succeeds == (not is_dated(kind, header) or has_one_column(header, "from_year"))
-  claim if succeeds { (result is not none) == is_dated(kind, header) }
-  claim if succeeds and result is some(at) { is_only_column(header, at, "from_year") }
-
-  if kind is :population or not header.cells.any(cell => cell.lower_ascii() == "from_year") {
-    return none
-  }
-
-  find_column(kind, header, "from_year")
+    and row.figures.size == wanted.size
+    and every at, column in wanted { is_under(row.figures[at], column, header, record) }
 }
 
 // Whether a line that's cut at every comma has a piece for each heading, and an age under "age".
@@ -230,13 +161,13 @@ fn check_quotes(kind: Kind, written: [Record]) {
   }
 }
 
-// Returns each row's year, its age and its cells in `columns`. Other columns are ignored.
-pub fn read_rows(kind: Kind, text: Str, columns: [Str]) -> List<Row> {
+// Returns each row's year, its age and its cells in `wanted`. Other columns are ignored.
+pub fn read_rows(kind: Kind, text: Str, wanted: [Str]) -> List<Row> {
   claim if records.split(kind, text) returns given {
     succeeds
-      == (has_columns(given, columns)
+      == (has_columns(given, wanted)
         and swallows_no_row(given)
-        and heeds_years(kind, given[0])
+        and has_good_year_heading(kind, given[0])
         and has_good_years(kind, given))
   } else {
     fails
@@ -246,23 +177,22 @@ pub fn read_rows(kind: Kind, text: Str, columns: [Str]) -> List<Row> {
   claim if succeeds {
     records.split(kind, text) returns given
       and result.size == given.size - 1
-      and every at, row in result { is_read_from(row, columns, given[0], given[at + 1]) }
+      and every at, row in result { is_read_from(row, wanted, given[0], given[at + 1]) }
       and every at, row in result { is_year_of(row.year, kind, given[0], given[at + 1]) }
   }
 
   written = records.split(kind, text)
   header = written.first()
     else fail TableError { kind, message: "the header has no column called age" }
-  age_at = find_column(kind, header, "age")
+  age_at = columns.find(kind, header, "age")
   check_quotes(kind, written)
-  places = columns.map(column => find_column(kind, header, column))
-  year_at = find_year_column(kind, header)
-  check_year_headings(kind, header)
+  places = wanted.map(column => columns.find(kind, header, column))
+  year_at = columns.find_years(kind, header)
 
   var rows = List<Row>()
   for done, record in written[1..] {
     invariant rows.size == done
-    invariant every at, row in rows { is_read_from(row, columns, header, written[at + 1]) }
+    invariant every at, row in rows { is_read_from(row, wanted, header, written[at + 1]) }
     invariant every at in 1..=done { written[at].cells.size == header.cells.size }
     invariant every at, row in rows { is_year_of(row.year, kind, header, written[at + 1]) }
     invariant if year_at is not none {
@@ -281,10 +211,10 @@ pub fn read_rows(kind: Kind, text: Str, columns: [Str]) -> List<Row> {
     }
 
     age = Cell { kind, line: record.first_line, column: "age", text: record.cells[age_at] }
-    figures = List.filled_by(columns.size, at => Cell {
+    figures = List.filled_by(wanted.size, at => Cell {
       kind,
       line: record.first_line,
-      column: columns[at],
+      column: wanted[at],
       text: record.cells[places[at]],
     })
 
