@@ -4,8 +4,9 @@ import ./cohorts
 import ./numbers { Factor, Fraction, Headcount, People, Rate, max_people }
 import ./outlooks { Migration, Outlook, Survival }
 import ./projection { Population }
+import ./rows { read_rows }
 import ./sheets { RowSet, Table, arrange, are_in_order, has_bands, read_sets, row_for }
-import ./tables { Kind, Row, TableError, people_in, ratio_in }
+import ./tables { Kind, Row, TableError, is_newborn, people_in, ratio_in }
 import ./timelines { Calendar, Timeline }
 
 // The text of each table.
@@ -50,8 +51,6 @@ fn arrange_to_match(kind: Kind, year: Int?, rows: [Row], population: [Band], ste
 
   sheet
 }
-
-fn is_newborn(row: Row) -> Bool { tables.says_newborn(row.age.text) }
 
 fn newborn_row(year: Int?, survival: [Row]) -> Row {
   claim succeeds == (survival.count(row => is_newborn(row)) == 1)
@@ -551,7 +550,7 @@ spec fn are_good(
   calendar: Calendar,
   interpolated: [Varying],
 ) -> Bool {
-  tables.read_rows(:population, sources.population, sexes) returns population
+  read_rows(:population, sources.population, sexes) returns population
     and is_good_population(population, layout)
     and is_fertility_table(sources.fertility, layout, calendar, interpolated.has(:fertility))
     and is_survival_table(sources.survival, layout, calendar, interpolated.has(:survival))
@@ -588,7 +587,7 @@ pub fn load(
 
   // Each figure is the one that's written in its own table, for its own year, band and sex.
   claim if succeeds {
-    tables.read_rows(:population, sources.population, sexes) returns rows
+    read_rows(:population, sources.population, sexes) returns rows
       and is_population_in(result.start, rows, result.bands)
   }
 
@@ -620,7 +619,7 @@ pub fn load(
   }
 
   step = calendar.step
-  population_rows = tables.read_rows(:population, sources.population, sexes)
+  population_rows = read_rows(:population, sources.population, sexes)
   population = arrange(:population, population_rows, step)
   check_size(:population, none, population)
   ages = population.bands

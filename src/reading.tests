@@ -1,7 +1,8 @@
 // Helpers for the tests that read one table.
 import ./numbers { Headcount }
+import ./rows { read_rows }
 import ./sheets { arrange, read_sets }
-import ./tables { Kind, read_rows }
+import ./tables { Kind }
 
 // The women of a population table with five-year bands, youngest first.
 pub fn counts(text: Str) -> List<Headcount> {

@@ -1,6 +1,7 @@
 // Arranges a table's rows: into a set for each year, and within a set in the order of their bands.
 import ./bands { Band, Years }
-import ./tables { Kind, Row, TableError, read_rows }
+import ./rows { read_rows }
+import ./tables { Kind, Row, TableError }
 
 // The rows that have one year. A table with no years is a single set.
 pub data RowSet { year: Int?, rows: List<Row> }
