@@ -90,7 +90,7 @@ spec fn size_of(row: Row) -> Int {
   (people_in(row, 0) else 0).units.abs() + (people_in(row, 1) else 0).units.abs()
 }
 
-spec fn is_countable(rows: [Row]) -> Bool {
+spec fn has_bounded_total(rows: [Row]) -> Bool {
   every row in rows { is_number(row, 0) and is_number(row, 1) }
     and rows.sum(row => size_of(row)) <= max_people.units
 }
@@ -124,7 +124,7 @@ proof fn migration_fits(rows: [Row], female: [People], male: [People]) {
 // Departures count as much as arrivals, so that no sum of a table's figures can overflow.
 fn check_size(kind: Kind, year: Int?, sheet: Table) {
   proved require every row in sheet.rows { row.figures.size == 2 }
-  claim succeeds == is_countable(sheet.rows)
+  claim succeeds == has_bounded_total(sheet.rows)
 
   var room = max_people
   for done, row in sheet.rows {
@@ -172,7 +172,7 @@ spec fn banded(survival: [Row]) -> [Row] { survival.filter(row => not is_newborn
 // A good set has just the bands of `layout`, and its figures are in range.
 spec fn is_good_population(rows: [Row], layout: [Band]) -> Bool {
   has_bands(rows, layout)
-    and is_countable(rows)
+    and has_bounded_total(rows)
     and every row in rows { is_headcount(row, 0) and is_headcount(row, 1) }
 }
 
@@ -190,7 +190,7 @@ spec fn is_good_survival(rows: [Row], layout: [Band]) -> Bool {
 
 spec fn is_good_migration(rows: [Row], layout: [Band]) -> Bool {
   opaque
-  has_bands(rows, layout) and is_countable(rows)
+  has_bands(rows, layout) and has_bounded_total(rows)
 }
 
 // Each figure is the one that's written in `rows`, for its own band and sex.
@@ -328,7 +328,7 @@ fn migration_of(set: RowSet, layout: [Band], step: Years) -> Migration {
   proved require bands.is_laid_out(layout, step), every row in set.rows { row.figures.size == 2 }
   claim succeeds == is_good_migration(set.rows, layout)
   claim if succeeds { is_migration_in(result, set.rows, layout) }
-  claim if succeeds { outlooks.are_countable(result.female, result.male) }
+  claim if succeeds { outlooks.are_movers_bounded(result.female, result.male) }
 
   sheet = arrange_to_match(:migration, set.year, set.rows, layout, step)
   check_size(:migration, set.year, sheet)
@@ -524,7 +524,7 @@ fn read_migration(
   proved require bands.is_laid_out(layout, calendar.step)
   claim succeeds == is_migration_table(text, layout, calendar, is_interpolated)
   claim if succeeds {
-    every set in result.sets { outlooks.are_countable(set.female, set.male) }
+    every set in result.sets { outlooks.are_movers_bounded(set.female, set.male) }
   }
 
   claim if succeeds {
@@ -583,7 +583,7 @@ pub fn load(
     }
   }
 
-  claim if succeeds { projection.is_countable(result.start, result.outlook) }
+  claim if succeeds { projection.cannot_overflow(result.start, result.outlook) }
 
   // Each figure is the one that's written in its own table, for its own year, band and sex.
   claim if succeeds {
@@ -647,7 +647,7 @@ pub fn load(
     migration,
   }
 
-  prove is_countable(population_rows)
+  prove has_bounded_total(population_rows)
   proof population_fits(population.rows, start.female, start.male)
   Inputs { bands: ages, start, outlook }
 }

@@ -9,6 +9,9 @@ pub type Rate = Ratio where 0 <= it <= 1  // births per woman per year
 pub type Fraction = Ratio where 0 <= it <= 1
 pub type Factor = Ratio where 0 <= it <= 10
 
+// A ratio of 1, counted in a Ratio's last decimal place.
+pub const units_in_one = Ratio(1).units
+
 // A People holds about nine trillion. Keeping each total to one trillion leaves room to add them.
 pub const max_people: People = 1_000_000_000_000
 
@@ -50,7 +53,7 @@ pub spec fn times(people: Int, ratio: Ratio) -> Int {
 
   claim if people >= 0 and ratio >= 0 { result >= 0 }
 
-  nearest(people * ratio.units, 1_000_000_000_000)
+  nearest(people * ratio.units, units_in_one)
 }
 
 pub fn share_of(people: Headcount, fraction: Fraction) -> Headcount {
@@ -58,7 +61,7 @@ pub fn share_of(people: Headcount, fraction: Fraction) -> Headcount {
 
   // A share is never more than the whole, and is right to half of the last decimal place.
   claim result <= people
-  claim (result.units * 1_000_000_000_000 - people.units * fraction.units).abs() <= 500_000_000_000
+  claim (result.units * units_in_one - people.units * fraction.units).abs() <= units_in_one / 2
 
   people.mul(fraction, :half_even) else panic("a share is no larger than the whole")
 }

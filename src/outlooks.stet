@@ -1,7 +1,7 @@
 // All that a planner assumes over the years, and the figures that it gives for each period.
 import ./bands { Years }
 import ./cohorts { Schedule }
-import ./numbers { Factor, Fraction, People, Rate, Ratio, max_people, nearest }
+import ./numbers { Factor, Fraction, People, Rate, Ratio, max_people, nearest, units_in_one }
 import ./timelines { Blend, Calendar, Timeline, is_blend_for, on_line }
 
 // One period's figures. Each list in this module has an item for each band, youngest first.
@@ -43,12 +43,12 @@ pub data Outlook {
 pub data HighRate { band: Size, would_be: Ratio }
 
 // The migrants, whichever way they go, are few enough that no sum of them overflows.
-pub spec fn are_countable(female: [People], male: [People]) -> Bool {
+pub spec fn are_movers_bounded(female: [People], male: [People]) -> Bool {
   cohorts.movers(female) + cohorts.movers(male) <= max_people.units
 }
 
-pub spec fn is_countable(outlook: Outlook) -> Bool {
-  every set in outlook.migration.sets { are_countable(set.female, set.male) }
+pub spec fn has_bounded_migration(outlook: Outlook) -> Bool {
+  every set in outlook.migration.sets { are_movers_bounded(set.female, set.male) }
 }
 
 spec fn is_blended(figure: Fraction, a: Fraction, b: Fraction, blend: Blend) -> Bool {
@@ -99,7 +99,7 @@ spec fn is_fertility_for(rates: [Rate], given: Timeline<List<Rate>>, year: Int) 
 // A rate times the factor, rounded once. It's counted in its last decimal place.
 spec fn scaled_units(rate: Rate, factor: Factor) -> Int {
   opaque
-  nearest(rate.units * factor.units, 1_000_000_000_000)
+  nearest(rate.units * factor.units, units_in_one)
 }
 
 spec fn are_scaled(scaled: [Rate], rates: [Rate], factor: Factor) -> Bool {
@@ -112,7 +112,7 @@ spec fn is_first_high(high: HighRate, rates: [Rate], factor: Factor) -> Bool {
   high.band < rates.size
     and high.would_be.units == scaled_units(rates[high.band], factor)
     and high.would_be > 1
-    and every younger in 0..high.band { scaled_units(rates[younger], factor) <= 1_000_000_000_000 }
+    and every younger in 0..high.band { scaled_units(rates[younger], factor) <= units_in_one }
 }
 
 spec fn is_survival_for(
@@ -153,6 +153,9 @@ fn fertility_in(given: Timeline<List<Rate>>, year: i128) -> List<Rate> {
   blend = given.blend(year)
   a = given.sets[blend.earlier]
   b = given.sets[blend.later]
+
+  // `blend_fractions` can't take these. A list of Rates has a type of its own, which keeps birth
+  // rates and survival from being passed for each other, and converting it would copy both sets.
   List.filled_by(a.size, band => Rate(blend.fraction(a[band], b[band])))
 }
 
@@ -219,11 +222,11 @@ proof fn average_is_within(total: Int, a: Int, b: Int, blend: Blend) {
   claim total <= max(a, b)
 }
 
-proof fn blend_is_countable(blended: Migration, a: Migration, b: Migration, blend: Blend) {
+proof fn blend_keeps_movers_bounded(blended: Migration, a: Migration, b: Migration, blend: Blend) {
   require are_people_blended(blended.female, a.female, b.female, blend)
   require are_people_blended(blended.male, a.male, b.male, blend)
-  claim if are_countable(a.female, a.male) and are_countable(b.female, b.male) {
-    are_countable(blended.female, blended.male)
+  claim if are_movers_bounded(a.female, a.male) and are_movers_bounded(b.female, b.male) {
+    are_movers_bounded(blended.female, blended.male)
   }
 
   // Each sex is within its own weighted average, so the two together are within theirs.
@@ -238,8 +241,8 @@ proof fn blend_is_countable(blended: Migration, a: Migration, b: Migration, blen
 }
 
 fn migration_in(given: Timeline<Migration>, year: i128) -> Migration {
-  claim if every set in given.sets { are_countable(set.female, set.male) } {
-    are_countable(result.female, result.male)
+  claim if every set in given.sets { are_movers_bounded(set.female, set.male) } {
+    are_movers_bounded(result.female, result.male)
   }
 
   blend = given.blend(year)
@@ -250,7 +253,7 @@ fn migration_in(given: Timeline<Migration>, year: i128) -> Migration {
     male: blend_people(blend, a.male, b.male),
   }
 
-  proof blend_is_countable(blended, a, b, blend)
+  proof blend_keeps_movers_bounded(blended, a, b, blend)
   blended
 }
 
@@ -265,8 +268,8 @@ pub fn Outlook.assumptions(self, done: Int) -> Assumptions {
   }
 
   claim if succeeds { result.birth_rates.size == @band_count }
-  claim if succeeds and is_countable(self) {
-    are_countable(result.female.migration, result.male.migration)
+  claim if succeeds and has_bounded_migration(self) {
+    are_movers_bounded(result.female.migration, result.male.migration)
   }
 
   // They're the ones that the tables give for the period's first year, with the birth rates scaled.

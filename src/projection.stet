@@ -155,8 +155,8 @@ pub spec fn is_true_reason(start: Population, assumptions: Assumptions, reason: 
 }
 
 // The people, and the migrants whichever way they go, are each few enough that no sum overflows.
-pub spec fn is_countable(start: Population, outlook: Outlook) -> Bool {
-  headcount(start) <= max_people.units and outlooks.is_countable(outlook)
+pub spec fn cannot_overflow(start: Population, outlook: Outlook) -> Bool {
+  headcount(start) <= max_people.units and outlooks.has_bounded_migration(outlook)
 }
 
 // Only departures can make a group negative, and it's never short by more than those who leave.
@@ -168,7 +168,7 @@ spec fn is_from_departures(assumptions: Assumptions, sex: Sex, shortfall: Shortf
 fn advance(start: Population, assumptions: Assumptions) -> Period {
   require start.female.size == assumptions.birth_rates.size
   proved require headcount(start) <= max_people.units,
-    outlooks.are_countable(assumptions.female.migration, assumptions.male.migration)
+    outlooks.are_movers_bounded(assumptions.female.migration, assumptions.male.migration)
   claim never panics
   claim if succeeds { follows(start, assumptions, result) }
   claim if succeeds {
@@ -238,7 +238,7 @@ pub spec fn is_true_stop(start: Population, outlook: Outlook, stopped: Stopped) 
 
 pub fn project(start: Population, outlook: Outlook, count: Int) -> List<Period> {
   require start.female.size == outlook.band_count, count >= 0
-  proved require is_countable(start, outlook)
+  proved require cannot_overflow(start, outlook)
   claim never panics
   claim if succeeds {
     result.size == count and is_projection(start, outlook, result)
