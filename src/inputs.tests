@@ -1,7 +1,9 @@
 import ./county { County }
 import ./cohorts { Schedule }
+import ./bands { Years }
 import ./outlooks { Assumptions }
 import ./steady
+import ./tables { TableError }
 import ./village
 
 fn in_steps_of(step: Years) -> Calendar { Calendar { start_year: 0, step } }

@@ -7,7 +7,7 @@ import ./tables { Kind, Row, TableError }
 pub data RowSet { year: Int?, rows: List<Row> }
 
 // There's a row for each band, youngest first.
-pub data Table { bands: List<Band>, rows: List<Row> } where bands.size == rows.size
+pub data Sheet { bands: List<Band>, rows: List<Row> } where bands.size == rows.size
 
 pub spec fn are_in_order(sets: [RowSet]) -> Bool {
   sets.size > 0 and every at in 1..sets.size {
@@ -70,7 +70,7 @@ pub spec fn row_for(rows: [Row], band: Band) -> Row? {
 }
 
 // Puts the rows of the set for `year` in order of age, and checks their bands.
-pub fn arrange(kind: Kind, rows: [Row], step: Years, year: Int? = none) -> Table {
+pub fn arrange(kind: Kind, rows: [Row], step: Years, year: Int? = none) -> Sheet {
   claim if succeeds {
     bands.is_laid_out(result.bands, step) and bands.covers_each_age_once(result.bands)
   }
@@ -113,5 +113,5 @@ pub fn arrange(kind: Kind, rows: [Row], step: Years, year: Int? = none) -> Table
     }
   }
 
-  Table { bands: layout, rows: labeled.map(((_, row)) => row) }
+  Sheet { bands: layout, rows: labeled.map(((_, row)) => row) }
 }

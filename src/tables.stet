@@ -5,6 +5,20 @@ import ./numbers { Fraction, Headcount, People, Rate, Ratio }
 
 pub type Kind = population | fertility | survival | migration
 
+const sexes: [Str] = ["female", "male"]
+const rate_column: [Str] = ["annual_rate"]
+
+pub fn figure_columns(kind: Kind) -> [Str] {
+  // Other claims find a figure by its place in this list.
+  claim if kind is :fertility {
+    result.size == 1 and result[0] == "annual_rate"
+  } else {
+    result.size == 2 and result[0] == "female" and result[1] == "male"
+  }
+
+  if kind is :fertility { rate_column } else { sexes }
+}
+
 // `year` names the set that's at fault. A bad cell only has its line.
 pub data TableError { kind: Kind, year: Int? = none, line: Int? = none, message: Text }
 

@@ -13,6 +13,11 @@ pub data Timeline<T> { years: List<Int>, sets: List<T>, is_interpolated: Bool = 
     years.size > 0,
     every at in 1..years.size { years[at - 1] < years[at] }
 
+// Makes something else of each set, earliest first, and keeps its year.
+pub inline fn Timeline.map<T, U, E>(self, convert: fn(T) -> U fails E) -> Timeline<U> {
+  Timeline { years: @years, sets: @sets.map(convert), is_interpolated: @is_interpolated }
+}
+
 // Of all the years at or before `year`, the one at `at` is the latest.
 pub spec fn is_latest(years: [Int], at: Int, year: Int) -> Bool {
   0 <= at < years.size
