@@ -31,8 +31,20 @@ fn split_sets(take rows: List<Row>) -> List<RowSet> {
 
   if rows.all(row => row.year is none) { return [RowSet { year: none, rows }] }
 
-  by_year = rows.group_by(row => row.year else panic("every row has a year if one does"))
-  by_year.keys().sorted().map(year => RowSet { year, rows: by_year[year] })
+  var by_year = rows.group_by(row => row.year else panic("every row has a year if one does"))
+  spec grouped = by_year
+  years = by_year.keys().sorted()
+  var sets = List<RowSet>()
+  for done, year in years {
+    invariant sets.size == done
+    invariant every at, set in sets { set.year == years[at] and set.rows == grouped[years[at]] }
+    invariant every at in done..years.size { by_year.get(years[at]) == grouped[years[at]] }
+
+    // This moves the rows, where a plain lookup would copy them.
+    sets.push(RowSet { year, rows: by_year[year].take() })
+  }
+
+  sets
 }
 
 // Returns the table's sets, earliest first.
@@ -113,5 +125,15 @@ pub fn arrange(kind: Kind, rows: [Row], step: Years, year: Int? = none) -> Sheet
     }
   }
 
-  Sheet { bands: layout, rows: labeled.map(((_, row)) => row) }
+  // The rows are moved out, since a `map` would copy every cell again.
+  spec in_order = labeled.map(((_, row)) => row)
+  var sorted = List<Row>()
+  sorted.reserve_exact(labeled.size)
+  for done, (_, row) in take labeled {
+    invariant sorted == in_order[..done]
+
+    sorted.push(row)
+  }
+
+  Sheet { bands: layout, rows: sorted }
 }
