@@ -8,7 +8,7 @@ import ./encodings
 import ./groups { Grouping }
 import ./inputs { Inputs, Sources, Varying }
 import ./numbers { Fraction, People, Ratio }
-import ./projection { Period, Stopped }
+import ./projection { FactorRefused, Period, Stopped }
 import ./report { Style, plain }
 import ./timelines { Calendar }
 
@@ -133,7 +133,7 @@ fn stopped_in(period: Int, calendar: Calendar, why: Str) -> Failure {
   :run_stopped("stopped in {period_label(period, calendar)}: {why}")
 }
 
-fn explain(stopped: Stopped, layout: [Band], calendar: Calendar) -> Failure {
+fn explain_stop(stopped: Stopped, layout: [Band], calendar: Calendar) -> Failure {
   match stopped.reason {
     :negative(sex, shortfall) => {
       group = "{sex.name}s aged {layout[shortfall.band].label()}"
@@ -144,12 +144,15 @@ fn explain(stopped: Stopped, layout: [Band], calendar: Calendar) -> Failure {
       why = "there would be more than a trillion people, which is too many to count"
       stopped_in(stopped.period, calendar, why)
     }
-    :high_rate(high) => :bad_input(
-      "--fertility-scale: in {period_label(stopped.period, calendar)}, "
-        + "women aged {layout[high.band].label()} would have a birth rate of "
-        + "{plain(high.would_be)}, which is above 1 per woman per year"
-    )
   }
+}
+
+fn explain_refusal(refused: FactorRefused, layout: [Band], calendar: Calendar) -> Failure {
+  :bad_input(
+    "--fertility-scale: in {period_label(refused.period, calendar)}, "
+      + "women aged {layout[refused.high.band].label()} would have a birth rate of "
+      + "{plain(refused.high.would_be)}, which is above 1 per woman per year"
+  )
 }
 
 // `shown` has each period's own totals, rounded, and they add up within the tolerance.
@@ -268,8 +271,11 @@ fn run(options: Options) {
   tolerance = People.from_float(options.tolerance, :floor) else panic("it's at most a trillion")
   decimals = options.decimals else balance.decimals_for(tolerance)
 
-  periods = projection.project(given.start, given.outlook, options.periods) catch stopped {
-    fail explain(stopped, given.bands, calendar)
+  periods = projection.project(given.start, given.outlook, options.periods) catch e {
+    fail match e {
+      Stopped(stopped) => explain_stop(stopped, given.bands, calendar)
+      FactorRefused(refused) => explain_refusal(refused, given.bands, calendar)
+    }
   }
 
   // At the decimal places that the program chooses, no period can miss the tolerance.

@@ -19,10 +19,13 @@ pub spec fn balances_exactly(totals: Totals) -> Bool {
 
 pub data Period { totals: Totals, population: Population }
 
-pub type StepError = negative(Sex, Shortfall) | too_large | high_rate(HighRate)
+pub type StepError = negative(Sex, Shortfall) | too_large
 
-// Periods count from 1.
+// A period whose step couldn't be taken. Periods count from 1.
 pub data Stopped { period: Int, reason: StepError }
+
+// A period that has no figures to take a step with, since the factor takes a birth rate above 1.
+pub data FactorRefused { period: Int, high: HighRate }
 
 // A band's rate applies to the average of its women at the start and at the end of the step. Those
 // at the end don't include the step's own babies or migrants. Spec functions count in millionths.
@@ -150,7 +153,6 @@ pub spec fn is_true_reason(start: Population, assumptions: Assumptions, reason: 
       none_negative = every sex: Sex { is_enough(start, assumptions, sex, bands) }
       births > max_people.units or (none_negative and end > max_people.units)
     }
-    :high_rate(_) => false  // No Assumptions can hold such a rate.
   }
 }
 
@@ -228,11 +230,18 @@ pub spec fn is_true_stop(start: Population, outlook: Outlook, stopped: Stopped) 
   stopped.period >= 1 and any earlier: List<Period> {
     earlier.size == stopped.period - 1
       and is_projection(start, outlook, earlier)
-      and match stopped.reason {
-        :high_rate(named) => outlook.assumptions(stopped.period - 1) fails high and high == named
-        else => outlook.assumptions(stopped.period - 1) returns assumptions
-          and is_true_reason(after(start, earlier, earlier.size), assumptions, stopped.reason)
-      }
+      and outlook.assumptions(stopped.period - 1) returns assumptions
+      and is_true_reason(after(start, earlier, earlier.size), assumptions, stopped.reason)
+  }
+}
+
+// All the periods before the one that's named can be projected, and that one would use this rate.
+pub spec fn is_true_refusal(start: Population, outlook: Outlook, refused: FactorRefused) -> Bool {
+  refused.period >= 1 and any earlier: List<Period> {
+    earlier.size == refused.period - 1
+      and is_projection(start, outlook, earlier)
+      and outlook.assumptions(refused.period - 1) fails high
+      and high == refused.high
   }
 }
 
@@ -244,8 +253,12 @@ pub fn project(start: Population, outlook: Outlook, count: Int) -> List<Period> 
     result.size == count and is_projection(start, outlook, result)
   }
 
-  claim if fails stopped {
+  claim if fails Stopped(stopped) {
     1 <= stopped.period <= count and is_true_stop(start, outlook, stopped)
+  }
+
+  claim if fails FactorRefused(refused) {
+    1 <= refused.period <= count and is_true_refusal(start, outlook, refused)
   }
 
   claim if succeeds {
@@ -296,7 +309,7 @@ pub fn project(start: Population, outlook: Outlook, count: Int) -> List<Period> 
 
     current = if done == 0 { start } else { periods[done - 1].population }
     assumptions = outlook.assumptions(done) catch high {
-      fail Stopped { period: done + 1, reason: :high_rate(high) }
+      fail FactorRefused { period: done + 1, high }
     }
 
     next = advance(current, assumptions) catch reason { fail Stopped { period: done + 1, reason } }

@@ -64,9 +64,9 @@ test "the first period with a scaled rate above 1 isn't projected" {
   }
 
   expect project(village(), booming, 2).size == 2
-  expect project(village(), booming, each(3, Int.max_value())) fails Stopped {
+  expect project(village(), booming, each(3, Int.max_value())) fails FactorRefused {
     period: 3,
-    reason: :high_rate(HighRate { band: 1, would_be: 1.2 }),
+    high: HighRate { band: 1, would_be: 1.2 },
   }
 }
 
@@ -211,7 +211,7 @@ test "matches a plain model" (rows: Rows, step: Step, girls: Percent, newborn: [
       for at, group in groups[sex] { next[sex][at] += F64(group.migration) }
     }
 
-    periods = project(start, steady.outlook(given), number) catch stopped {
+    periods = project(start, steady.outlook(given), number) catch Stopped(stopped) {
       :negative(sex, shortfall) = stopped.reason else panic("these figures are small")
       expect stopped.period == number
       expect is_near(shortfall.would_be, next[Int(sex)][shortfall.band])
