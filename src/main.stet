@@ -8,7 +8,7 @@ import ./encodings
 import ./groups { Grouping }
 import ./inputs { Inputs, Sources, Varying }
 import ./numbers { Fraction, People, Ratio }
-import ./projection { FactorRefused, Period, Stopped }
+import ./projection { FactorRefused, Period, Projection, Stopped }
 import ./report { Style, plain }
 import ./timelines { Calendar }
 
@@ -204,15 +204,15 @@ fn run(options: Options) {
   claim before check_balances(checked, decimals, tolerance, _) {
     People.from_float(options.tolerance, :floor) == tolerance
       and decimals == (options.decimals else balance.decimals_for(tolerance))
-      and any projection.project(_, _, _) returned periods { checked == periods }
+      and any projection.project(_, _, _) returned projected { checked == projected.periods }
   }
 
   // The totals that are laid out are the projection's, and are within the user's tolerance.
   claim before report.totals_table(shown, _, style) {
     People.from_float(options.tolerance, :floor) is some(tolerance)
       and tolerance >= 0
-      and any projection.project(_, _, _) returned periods {
-        are_checked(shown, periods, style.decimals, tolerance)
+      and any projection.project(_, _, _) returned projected {
+        are_checked(shown, projected.periods, style.decimals, tolerance)
       }
   }
 
@@ -223,9 +223,9 @@ fn run(options: Options) {
 
   claim before report.ages_table(shown, ages, _, _) {
     any Grouping.new(_, _) returned grouping {
-      ages == grouping.ages and any projection.project(start, _, _) returned periods {
-        shown.size == periods.size + 1 and every done, population in shown {
-          groups.is_grouped(population, projection.after(start, periods, done), grouping)
+      ages == grouping.ages and any projection.project(start, _, _) returned projected {
+        shown.size == projected.periods.size + 1 and every done, population in shown {
+          groups.is_grouped(population, projection.after(start, projected.periods, done), grouping)
         }
       }
     }
@@ -238,9 +238,9 @@ fn run(options: Options) {
         given.outlook.assumptions(done) returns assumed and figures == assumed
       }
     }
-      and any projection.project(start, _, _) returned periods {
-        shown.size == periods.size and every done, period in periods {
-          projection.follows(projection.after(start, periods, done), shown[done], period)
+      and any projection.project(start, _, _) returned projected {
+        shown.size == projected.periods.size and every done, period in projected.periods {
+          projection.follows(projection.after(start, projected.periods, done), shown[done], period)
         }
       }
   }
@@ -271,12 +271,17 @@ fn run(options: Options) {
   tolerance = People.from_float(options.tolerance, :floor) else panic("it's at most a trillion")
   decimals = options.decimals else balance.decimals_for(tolerance)
 
-  periods = projection.project(given.start, given.outlook, options.periods) catch e {
+  keeps_figures = options.csv == :assumptions
+  projected = projection.project(
+    given.start, given.outlook, options.periods, keeps_figures,
+  ) catch e {
     fail match e {
       Stopped(stopped) => explain_stop(stopped, given.bands, calendar)
       FactorRefused(refused) => explain_refusal(refused, given.bands, calendar)
     }
   }
+
+  periods = projected.periods
 
   // At the decimal places that the program chooses, no period can miss the tolerance.
   prove if options.decimals is none {
@@ -305,13 +310,7 @@ fn run(options: Options) {
   sections = shown.map(section => match section {
     :ages => report.ages_table(populations, grouping.ages, calendar, style)
     :totals => report.totals_table(totals, calendar, style)
-    :assumptions => {
-      used = List.filled_by(periods.size, done => given.outlook.assumptions(done) catch _ {
-        panic("the period was projected from these figures")
-      })
-
-      report.assumptions_table(used, given.bands, calendar)
-    }
+    :assumptions => report.assumptions_table(projected.used, given.bands, calendar)
   })
 
   io.with_stdout(add => add(sections.join("\n"))) catch e {

@@ -843,7 +843,7 @@ test "prints what a plain model does" (place: County, seed: u64, splits: u16, pl
       place.start(),
       steady.outlook(place.assumptions()),
       3,
-    ) catch Stopped(stopped) {
+    ).periods catch Stopped(stopped) {
       expect cohort(options) == failure(1, model_stop(place, stopped))
       return
     }
@@ -901,7 +901,7 @@ fn check_against_model(place: County, dates: [Dates?; 3], seed: u64, asked: Hund
 
       used = future.assumptions(year, factor)
       start = periods.last()?.population else place.start()
-      next = projection.project(start, steady.outlook(used), 1) catch Stopped(stopped) {
+      next = projection.project(start, steady.outlook(used), 1).periods catch Stopped(stopped) {
         expect cohort("{options} --csv assumptions")
           == failure(1, model_stop(place, Stopped { ..stopped, period: done + 1 }))
         return

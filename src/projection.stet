@@ -19,6 +19,9 @@ pub spec fn balances_exactly(totals: Totals) -> Bool {
 
 pub data Period { totals: Totals, population: Population }
 
+// `used` has the figures that each period was projected from, or is empty if they weren't kept.
+pub data Projection { periods: List<Period>, used: List<Assumptions> }
+
 pub type StepError = negative(Sex, Shortfall) | too_large
 
 // A period whose step couldn't be taken. Periods count from 1.
@@ -245,12 +248,29 @@ pub spec fn is_true_refusal(start: Population, outlook: Outlook, refused: Factor
   }
 }
 
-pub fn project(start: Population, outlook: Outlook, count: Int) -> List<Period> {
+// These are the outlook's figures for the first period, the second, and so on.
+pub spec fn are_used(outlook: Outlook, used: [Assumptions]) -> Bool {
+  every done, figures in used {
+    outlook.assumptions(done) returns assumed and figures == assumed
+  }
+}
+
+// A period's figures take more memory than its people do, so they're only kept on request.
+pub fn project(
+  start: Population,
+  outlook: Outlook,
+  count: Int,
+  keeps_figures: Bool = false,
+) -> Projection {
   require start.female.size == outlook.band_count, count >= 0
   proved require cannot_overflow(start, outlook)
   claim never panics
   claim if succeeds {
-    result.size == count and is_projection(start, outlook, result)
+    result.periods.size == count and is_projection(start, outlook, result.periods)
+  }
+
+  claim if succeeds {
+    result.used.size == (if keeps_figures { count } else { 0 }) and are_used(outlook, result.used)
   }
 
   claim if fails Stopped(stopped) {
@@ -262,7 +282,7 @@ pub fn project(start: Population, outlook: Outlook, count: Int) -> List<Period> 
   }
 
   claim if succeeds {
-    every period in result {
+    every period in result.periods {
       balances_exactly(period.totals)
         and period.totals.end == period.population.total()
         and period.population.female.size == start.female.size
@@ -277,35 +297,37 @@ pub fn project(start: Population, outlook: Outlook, count: Int) -> List<Period> 
 
   // Nobody comes back to life, and no more people die than were there or were born.
   claim if succeeds {
-    every period in result {
+    every period in result.periods {
       0 <= period.totals.deaths <= period.totals.start + period.totals.births
     }
   }
 
   // A period never has more babies than one a year for each woman who started it.
   claim if succeeds {
-    every done, period in result {
+    every done, period in result.periods {
       period.totals.births.units
-        <= after(start, result, done).female.sum().units * outlook.calendar.step
+        <= after(start, result.periods, done).female.sum().units * outlook.calendar.step
     }
   }
 
   // Nobody is born at a factor of 0.
   claim if succeeds and outlook.fertility_scale == 0 {
-    every period in result { period.totals.births == 0 }
+    every period in result.periods { period.totals.births == 0 }
   }
 
   // Nobody appears or vanishes between two periods.
   claim if succeeds {
     every at in 0..count {
-      result[at].totals.start == if at == 0 { start.total() } else { result[at - 1].totals.end }
+      result.periods[at].totals.start
+        == if at == 0 { start.total() } else { result.periods[at - 1].totals.end }
     }
   }
 
-  var periods = List<Period>()
+  var periods = List<Period>(), used = List<Assumptions>()
   for done in 0..count {
     invariant headcount(after(start, periods, done)) <= max_people.units
     invariant periods.size == done and is_projection(start, outlook, periods)
+    invariant used.size == (if keeps_figures { done } else { 0 }) and are_used(outlook, used)
 
     current = if done == 0 { start } else { periods[done - 1].population }
     assumptions = outlook.assumptions(done) catch high {
@@ -314,7 +336,8 @@ pub fn project(start: Population, outlook: Outlook, count: Int) -> List<Period> 
 
     next = advance(current, assumptions) catch reason { fail Stopped { period: done + 1, reason } }
     periods.push(next)
+    if keeps_figures { used.push(assumptions) }
   }
 
-  periods
+  Projection { periods, used }
 }

@@ -20,7 +20,7 @@ fn assumptions() -> Assumptions {
 // There are 200 mothers at the start and 90 at the end, so 145 * 0.05 * 20 babies: 58 girls and 87
 // boys. Of the females 10 + 40 + 150 + 5.8 die, and of the males 22 + 57 + 150 + 17.4.
 test "a step that was worked by hand" {
-  expect project(village(), steady.outlook(assumptions()), 1) == [
+  expect project(village(), steady.outlook(assumptions()), 1).periods == [
     Period {
       totals: Totals { start: 1150, births: 145, deaths: 452.2, migration: 5, end: 847.8 },
       population: Population { female: [52.2, 100, 310], male: [69.6, 83, 233] },
@@ -35,7 +35,7 @@ test "each period is projected from the figures for its first year" {
     fertility: Timeline { years: [0, 20], sets: [[0, 0.05, 0], [0, 0, 0]] },
   }
 
-  expect project(village(), childless, 2).map(period => period.totals.births) == [145, 0]
+  expect project(village(), childless, 2).periods.map(period => period.totals.births) == [145, 0]
 
   // No boys were born in the second period, so there are no young men to leave in the third.
   expect project(village(), childless, 3) fails Stopped { period: 3, reason: :negative(:male, _) }
@@ -47,6 +47,13 @@ test "each period is projected from the figures for its first year" {
   }
 
   expect project(village(), leaving, 5) fails Stopped { period: 3, reason: :negative(:male, _) }
+}
+
+test "each period's figures are only kept on request" {
+  unchanged = steady.outlook(assumptions())
+  expect project(village(), unchanged, 2).used.is_empty()
+  expect project(village(), unchanged, 2, keeps_figures: true).used
+    == [assumptions(), assumptions()]
 }
 
 test "birth rates are scaled by the same factor in every period, and nothing else is" {
@@ -63,7 +70,7 @@ test "the first period with a scaled rate above 1 isn't projected" {
     fertility_scale: 2,
   }
 
-  expect project(village(), booming, 2).size == 2
+  expect project(village(), booming, 2).periods.size == 2
   expect project(village(), booming, each(3, Int.max_value())) fails FactorRefused {
     period: 3,
     high: HighRate { band: 1, would_be: 1.2 },
@@ -74,7 +81,7 @@ test "a step's own babies aren't mothers in it" {
   var young = assumptions()
   young.birth_rates = [0.01, 0, 0]
   start = Population { female: [1000, 0, 0], male: [10, 0, 0] }
-  expect project(start, steady.outlook(young), 1)[0].totals.births == 100
+  expect project(start, steady.outlook(young), 1).periods[0].totals.births == 100
 }
 
 test "a negative group is named, with its period" {
@@ -211,7 +218,7 @@ test "matches a plain model" (rows: Rows, step: Step, girls: Percent, newborn: [
       for at, group in groups[sex] { next[sex][at] += F64(group.migration) }
     }
 
-    periods = project(start, steady.outlook(given), number) catch Stopped(stopped) {
+    periods = project(start, steady.outlook(given), number).periods catch Stopped(stopped) {
       :negative(sex, shortfall) = stopped.reason else panic("these figures are small")
       expect stopped.period == number
       expect is_near(shortfall.would_be, next[Int(sex)][shortfall.band])
