@@ -8,7 +8,7 @@ import ./encodings
 import ./groups { Grouping }
 import ./inputs { Inputs, Sources, Varying }
 import ./numbers { Fraction, People, Ratio }
-import ./projection { FactorRefused, Period, Projection, Stopped }
+import ./projection { FactorRefused, Period, Population, Projection, Stopped }
 import ./report { Style, plain }
 import ./timelines { Calendar }
 
@@ -125,6 +125,14 @@ fn load(options: Options) -> Inputs {
   }
 }
 
+fn choose_groups(options: Options, given: Inputs) -> Grouping {
+  proved require bands.covers_each_age_once(given.bands)
+
+  Grouping.new(given.bands, options.split_at) catch e {
+    fail Failure.bad_input("--split-at {e.age}: no band starts at that age")
+  }
+}
+
 fn period_label(period: Int, calendar: Calendar) -> Text {
   "period {period} (years {calendar.year(period - 1)} to {calendar.year(period)})"
 }
@@ -155,6 +163,18 @@ fn explain_refusal(refused: FactorRefused, layout: [Band], calendar: Calendar) -
   )
 }
 
+fn project(options: Options, given: Inputs) -> Projection {
+  proved require projection.cannot_overflow(given.start, given.outlook)
+
+  keeps_figures = options.csv == :assumptions
+  projection.project(given.start, given.outlook, options.periods, keeps_figures) catch e {
+    fail match e {
+      Stopped(stopped) => explain_stop(stopped, given.bands, given.outlook.calendar)
+      FactorRefused(refused) => explain_refusal(refused, given.bands, given.outlook.calendar)
+    }
+  }
+}
+
 // `shown` has each period's own totals, rounded, and they add up within the tolerance.
 spec fn are_checked(
   shown: [Balanced],
@@ -180,6 +200,12 @@ fn check_balances(
 
   claim if succeeds { are_checked(result, periods, decimals, tolerance) }
 
+  // At the decimal places that the program chooses, no period can miss the tolerance.
+  claim if decimals == balance.decimals_for(tolerance)
+      and every period in periods { projection.balances_exactly(period.totals) } {
+    succeeds
+  }
+
   var checked = List<Balanced>()
   for done, period in periods {
     checked.push(balance.check(period.totals, decimals, tolerance) catch e {
@@ -190,6 +216,52 @@ fn check_balances(
   }
 
   checked
+}
+
+// The start comes first, and then the end of each period.
+fn group_each(start: Population, periods: [Period], grouping: Grouping) -> List<Population> {
+  proved require start.female.size == grouping.layout.size
+  proved require every period in periods { period.population.female.size == grouping.layout.size }
+  claim result.size == periods.size + 1 and every done, population in result {
+    groups.is_grouped(population, projection.after(start, periods, done), grouping)
+  }
+
+  [grouping.apply(start)] + periods.map(period => grouping.apply(period.population))
+}
+
+// Lays out the one table that's asked for as CSV, or else the ages and the totals as text.
+fn lay_out(
+  csv: Section?,
+  decimals: Decimals,
+  given: Inputs,
+  grouping: Grouping,
+  projected: Projection,
+  totals: [Balanced],
+) -> Text {
+  proved require given.bands == grouping.layout
+  proved require every period in projected.periods {
+    period.population.female.size == given.bands.size
+  }
+
+  calendar = given.outlook.calendar
+  style = Style { decimals, is_csv: csv is not none }
+  shown: List<Section> = if csv is some(only) { [only] } else { [:ages, :totals] }
+  sections = shown.map(section => match section {
+    :ages => {
+      populations = group_each(given.start, projected.periods, grouping)
+      report.ages_table(populations, grouping.ages, calendar, style)
+    }
+    :totals => report.totals_table(totals, calendar, style)
+    :assumptions => report.assumptions_table(projected.used, given.bands, calendar)
+  })
+
+  sections.join("\n")
+}
+
+fn print(text: Str) {
+  io.with_stdout(add => add(text)) catch e {
+    fail Failure.write_failed("the output is incomplete: {e}")
+  }
 }
 
 fn run(options: Options) {
@@ -263,59 +335,12 @@ fn run(options: Options) {
   claim if options.decimals is none { check_balances never failed }
 
   given = load(options)
-  grouping = Grouping.new(given.bands, options.split_at) catch e {
-    fail Failure.bad_input("--split-at {e.age}: no band starts at that age")
-  }
-
-  calendar = given.outlook.calendar
+  grouping = choose_groups(options, given)
+  projected = project(options, given)
   tolerance = People.from_float(options.tolerance, :floor) else panic("it's at most a trillion")
   decimals = options.decimals else balance.decimals_for(tolerance)
-
-  keeps_figures = options.csv == :assumptions
-  projected = projection.project(
-    given.start, given.outlook, options.periods, keeps_figures,
-  ) catch e {
-    fail match e {
-      Stopped(stopped) => explain_stop(stopped, given.bands, calendar)
-      FactorRefused(refused) => explain_refusal(refused, given.bands, calendar)
-    }
-  }
-
-  periods = projected.periods
-
-  // At the decimal places that the program chooses, no period can miss the tolerance.
-  prove if options.decimals is none {
-    every period in periods {
-      balance.printed_error(period.totals, decimals) <= tolerance.units
-    }
-  } by {
-    prove every period in periods {
-      balance.printed_error(period.totals, decimals) <= tolerance.units
-    } by {
-      balance.rounding_costs_little(period.totals, decimals)
-    }
-  }
-
-  totals = check_balances(periods, decimals, tolerance, calendar)
-  populations =
-    [grouping.apply(given.start)] + periods.map(period => grouping.apply(period.population))
-
-  // The start comes first, and then the end of each period.
-  prove populations.size == periods.size + 1 and every done, population in populations {
-    groups.is_grouped(population, projection.after(given.start, periods, done), grouping)
-  }
-
-  style = Style { decimals, is_csv: options.csv is not none }
-  shown: List<Section> = if options.csv is some(only) { [only] } else { [:ages, :totals] }
-  sections = shown.map(section => match section {
-    :ages => report.ages_table(populations, grouping.ages, calendar, style)
-    :totals => report.totals_table(totals, calendar, style)
-    :assumptions => report.assumptions_table(projected.used, given.bands, calendar)
-  })
-
-  io.with_stdout(add => add(sections.join("\n"))) catch e {
-    fail Failure.write_failed("the output is incomplete: {e}")
-  }
+  totals = check_balances(projected.periods, decimals, tolerance, given.outlook.calendar)
+  print(lay_out(options.csv, decimals, given, grouping, projected, totals))
 }
 
 fn report_error(exit_code: u8, message: Str) -> u8 {
