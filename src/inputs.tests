@@ -1,7 +1,5 @@
-import ./county { County }
-import ./cohorts { Schedule }
 import ./bands { Years }
-import ./outlooks { Assumptions }
+import ./county { County }
 import ./steady
 import ./tables { TableError }
 import ./village
@@ -32,14 +30,8 @@ fn problem(kind: Kind, from: Str, to: Str) -> Text {
 test "each figure lands in its place" {
   loaded = load(village.sources(), in_steps_of(20), 0.4)
   expect loaded.bands.map(band => band.label()) == ["0 to 19", "20 to 39", "40+"]
-  expect loaded.start == Population { female: [100, 200, 300], male: [110, 190, 250] }
-  expect loaded.outlook == steady.outlook(Assumptions {
-    step: 20,
-    birth_rates: [0, 0.05, 0],
-    girl_share: 0.4,
-    female: Schedule { newborn_survival: 0.9, survival: [0.9, 0.8, 0.5], migration: [0, 10, 0] },
-    male: Schedule { newborn_survival: 0.8, survival: [0.8, 0.7, 0.4], migration: [0, -5, 0] },
-  })
+  expect loaded.start == village.start()
+  expect loaded.outlook == steady.outlook(village.assumptions())
 }
 
 test "good tables are read the same however they're written" (place: County, seed: u64) {
