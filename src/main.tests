@@ -1,7 +1,7 @@
 // These tests run the real main on a simulated machine.
 import decimal
 import server/scenarios { CommandResult, run_command, start_command, write_file }
-import ./changes { Dates, Future, Hundredths }
+import ./changes { Dates, Future, Hundredths, start_year }
 import ./county { County }
 import ./outlooks { Assumptions }
 import ./projection { Population }
@@ -10,32 +10,38 @@ import ./steady
 import ./tables { Kind }
 import ./village
 
-fn with_village(scene: fn()) { with_tables(village.sources(), scene) }
+// Each table's file name and text, in the order of Kind.
+fn files_of(sources: Sources) -> List<(Text, Text)> {
+  [
+    ("p.csv", sources.population),
+    ("f.csv", sources.fertility),
+    ("s.csv", sources.survival),
+    ("m.csv", sources.migration),
+  ]
+}
 
 fn with_tables(sources: Sources, scene: fn()) {
   scenarios.run(main, autostart: false, () => {
-    write_file("p.csv", sources.population)
-    write_file("f.csv", sources.fertility)
-    write_file("s.csv", sources.survival)
-    write_file("m.csv", sources.migration)
+    for (name, text) in files_of(sources) { write_file(name, text) }
     scene()
   })
 }
 
-const usual = "--population p.csv --fertility f.csv --survival s.csv --migration m.csv "
-  + "--girl-share 0.4 --step 20 --periods 2 --tolerance 0.5 --start-year 2030"
+// A test starts from the village's tables, and overwrites any that it's about.
+fn with_village(scene: fn()) { with_tables(village.sources(), scene) }
 
-// Puts before `options` each of `defaults` that they don't name. Each default has a value.
-fn with_defaults(options: Str, defaults: Str) -> Text {
+const usual = "--population p.csv --fertility f.csv --survival s.csv --migration m.csv "
+  + "--girl-share 0.4 --step 20 --periods 2 --tolerance 0.5 --start-year 2025"
+
+// Runs the command with `options`, and with each of the usual ones that they don't name.
+fn cohort(options: Str) -> CommandResult {
   var command = ""
-  for pair in defaults.words().list().chunks(2) {
+  for pair in usual.words().list().chunks(2) {
     if not options.words().has(pair[0]) { command.add("{pair[0]} {pair[1]} ") }
   }
 
-  command + options
+  run_command(command + options)
 }
-
-fn cohort(options: Str) -> CommandResult { run_command(with_defaults(options, usual)) }
 
 fn failure(exit_code: u8, message: Str) -> CommandResult {
   CommandResult { exit_code, stderr: "cohort: {message}\n" }
@@ -45,21 +51,21 @@ fn failure(exit_code: u8, message: Str) -> CommandResult {
 test "the village's projection" with scenarios {
   expected = """
     year       age  female   male  total
-    2030   0 to 19   100.0  110.0  210.0
-    2030  20 to 39   200.0  190.0  390.0
-    2030       40+   300.0  250.0  550.0
+    2025   0 to 19   100.0  110.0  210.0
+    2025  20 to 39   200.0  190.0  390.0
+    2025       40+   300.0  250.0  550.0
 
-    2050   0 to 19    52.2   69.6  121.8
-    2050  20 to 39   100.0   83.0  183.0
-    2050       40+   310.0  233.0  543.0
+    2045   0 to 19    52.2   69.6  121.8
+    2045  20 to 39   100.0   83.0  183.0
+    2045       40+   310.0  233.0  543.0
 
-    2070   0 to 19    26.5   35.3   61.7
-    2070  20 to 39    57.0   50.7  107.7
-    2070       40+   235.0  151.3  386.3
+    2065   0 to 19    26.5   35.3   61.7
+    2065  20 to 39    57.0   50.7  107.7
+    2065       40+   235.0  151.3  386.3
 
     period  from    to    start  births  deaths  migration    end  imbalance
-         1  2030  2050  1,150.0   145.0   452.2        5.0  847.8        0.0
-         2  2050  2070    847.8    73.5   370.6        5.0  555.7        0.0
+         1  2025  2045  1,150.0   145.0   452.2        5.0  847.8        0.0
+         2  2045  2065    847.8    73.5   370.6        5.0  555.7        0.0
 
     """
   with_village(() => { expect cohort("") == CommandResult { stdout: expected } })
@@ -68,7 +74,7 @@ test "the village's projection" with scenarios {
 test "bands can be shown in wider groups" with scenarios {
   with_village(() => {
     expect cohort("--split-at 40").stdout
-      .contains("2050  0 to 39   152.2  152.6  304.8\n2050      40+   310.0  233.0  543.0\n")
+      .contains("2045  0 to 39   152.2  152.6  304.8\n2045      40+   310.0  233.0  543.0\n")
     expect cohort("--split-at 20 --split-at 65")
       == failure(2, "--split-at 65: no band starts at that age")
   })
@@ -76,18 +82,13 @@ test "bands can be shown in wider groups" with scenarios {
 
 test "either table can be printed as CSV" with scenarios {
   with_village(() => {
-    expect cohort("--csv totals").stdout == """
-      period,from,to,start,births,deaths,migration,end,imbalance
-      1,2030,2050,1150.0,145.0,452.2,5.0,847.8,0.0
-      2,2050,2070,847.8,73.5,370.6,5.0,555.7,0.0
-
-      """
+    expect cohort("--csv totals").stdout == village_totals
     expect cohort("--csv ages --periods 1 --split-at 20").stdout == """
       year,age,female,male,total
-      2030,0 to 19,100.0,110.0,210.0
-      2030,20+,500.0,440.0,940.0
-      2050,0 to 19,52.2,69.6,121.8
-      2050,20+,410.0,316.0,726.0
+      2025,0 to 19,100.0,110.0,210.0
+      2025,20+,500.0,440.0,940.0
+      2045,0 to 19,52.2,69.6,121.8
+      2045,20+,410.0,316.0,726.0
 
       """
   })
@@ -98,13 +99,13 @@ test "a group that would go negative stops the run" with scenarios {
     write_file("m.csv", "age,female,male\n0-19,0,0\n20-39,-60,0\n40+,0,0\n")
     expect cohort("") == failure(
       1,
-      "stopped in period 2 (years 2050 to 2070): "
+      "stopped in period 2 (years 2045 to 2065): "
         + "females aged 20 to 39 would number -13.02, as more leave than are there",
     )
     write_file("m.csv", "age,female,male\n0-19,0,0\n20-39,0,0\n40+,0,-234\n")
     expect cohort("") == failure(
       1,
-      "stopped in period 1 (years 2030 to 2050): "
+      "stopped in period 1 (years 2025 to 2045): "
         + "males aged 40+ would number -1, as more leave than are there",
     )
   })
@@ -114,7 +115,7 @@ test "a period that's outside the tolerance stops the run" with scenarios {
   with_village(() => {
     expect cohort("--decimals 0") == failure(
       1,
-      "stopped in period 2 (years 2050 to 2070): "
+      "stopped in period 2 (years 2045 to 2065): "
         + "with --decimals 0 its totals are out of balance by 1, "
         + "which is more than the tolerance of 0.5",
     )
@@ -126,10 +127,10 @@ test "a period that's outside the tolerance stops the run" with scenarios {
 
 test "runaway growth stops the run" with scenarios {
   with_village(() => {
-    write_file("f.csv", "age,annual_rate\n0-19,0\n20-39,1\n40+,0\n")
+    write_rates(["0", "1", "0"])
     expect cohort("--periods 100") == failure(
       1,
-      "stopped in period 16 (years 2330 to 2350): "
+      "stopped in period 16 (years 2325 to 2345): "
         + "there would be more than a trillion people, which is too many to count",
     )
   })
@@ -138,16 +139,16 @@ test "runaway growth stops the run" with scenarios {
 test "the largest totals are checked, grouped and printed" with scenarios {
   with_village(() => {
     write_file("p.csv", "age,female,male\n0-19,0,0\n20-39,1e12,0\n40+,0,0\n")
-    write_file("f.csv", "age,annual_rate\n0-19,0\n20-39,0.1\n40+,0\n")
+    write_rates(["0", "0.1", "0"])
     write_file("s.csv", "age,female,male\nnewborn,0,0\n0-19,0,0\n20-39,0,0\n40+,0,0\n")
     write_file("m.csv", "age,female,male\n0-19,5e11,0\n20-39,0,0\n40+,0,5e11\n")
     largest = "--periods 1 --split-at 0 --decimals 0"
     trillion = 1_000_000_000_000
     expect cohort("{largest} --csv ages").stdout.ends_with(
-      "2030,0+,{trillion},0,{trillion}\n2050,0+,{trillion / 2},{trillion / 2},{trillion}\n"
+      "2025,0+,{trillion},0,{trillion}\n2045,0+,{trillion / 2},{trillion / 2},{trillion}\n"
     )
     expect cohort("{largest} --csv totals").stdout
-      .ends_with("2050,{trillion},{trillion},{2 * trillion},{trillion},{trillion},0\n")
+      .ends_with("2045,{trillion},{trillion},{2 * trillion},{trillion},{trillion},0\n")
   })
 }
 
@@ -170,60 +171,53 @@ test "a bad table is named, and nothing is projected" with scenarios {
 
 const above_one = "which isn't from 0 to 1: rates are births per woman per year, not per 1,000"
 
-test "a birth rate per 1,000 women is refused" with scenarios {
-  with_village(() => {
-    write_file("f.csv", "age,annual_rate\n0-19,0\n20-39,96\n40+,0\n")
-    expect cohort("")
-      == failure(2, "fertility table f.csv, line 3: annual_rate is \"96\", {above_one}")
-  })
-}
-
-// A second small place, with these birth rates for its three bands.
-fn with_hamlet(rates: [Str; 3], scene: fn()) {
-  sources = Sources {
-    population: "age,female,male\n0 to 19,100,100\n20 to 39,80,80\n40+,60,40\n",
-    fertility: "age,annual_rate\n0 to 19,{rates[0]}\n20 to 39,{rates[1]}\n40+,{rates[2]}\n",
-    survival: "age,female,male\nnewborn,1,1\n0 to 19,1,1\n20 to 39,0.9,0.8\n40+,0.5,0.5\n",
-    migration: "age,female,male\n0 to 19,0,0\n20 to 39,10,-10\n40+,0,0\n",
-  }
-
-  with_tables(sources, scene)
-}
-
-fn hamlet(section: Str) -> CommandResult {
-  cohort("--girl-share 0.5 --periods 1 --tolerance 2 --start-year 2025 --csv {section}")
+// Gives the village's three bands these birth rates.
+fn write_rates(rates: [Str; 3]) {
+  write_file("f.csv", "age,annual_rate\n0-19,{rates[0]}\n20-39,{rates[1]}\n40+,{rates[2]}\n")
 }
 
 const totals_header = "period,from,to,start,births,deaths,migration,end,imbalance\n"
 
-test "a rate above 1 is shown as it was written" with scenarios {
+// What `--csv totals` prints for the village as it is.
+const village_totals = totals_header + """
+  1,2025,2045,1150.0,145.0,452.2,5.0,847.8,0.0
+  2,2045,2065,847.8,73.5,370.6,5.0,555.7,0.0
+
+  """
+
+test "a birth rate per 1,000 women is refused, and shown as it was written" with scenarios {
   rate = each("96", "0.96e2")
-  with_hamlet(["0", rate, "0"], () => {
-    expect hamlet("totals")
+  with_village(() => {
+    write_rates(["0", rate, "0"])
+    expect cohort("--periods 1 --csv totals")
       == failure(2, "fertility table f.csv, line 3: annual_rate is \"{rate}\", {above_one}")
   })
 }
 
 test "a rate above 1 is refused even in a band with no women" with scenarios {
-  with_hamlet(["0", "0.05", "1.000000000001"], () => {
+  with_village(() => {
+    write_rates(["0", "0.05", "1.000000000001"])
     write_file("p.csv", "age,female,male\n0 to 19,100,100\n20 to 39,0,80\n40+,0,40\n")
-    expect hamlet("totals")
+    expect cohort("--periods 1 --csv totals")
       == failure(2, "fertility table f.csv, line 4: annual_rate is \"1.000000000001\", {above_one}")
   })
 }
 
 test "a rate of 1 a year is projected, however long the step is" with scenarios {
-  with_hamlet(["0", each("1", "1.0000000000004"), "0"], () => {
-    expect hamlet("totals")
-      == CommandResult { stdout: totals_header + "1,2025,2045,460,1800,74,0,2186,0\n" }
-    expect hamlet("ages").stdout == """
+  with_village(() => {
+    write_rates(["0", each("1", "1.0000000000004"), "0"])
+    expect cohort("--periods 1 --csv totals") == CommandResult {
+      stdout: totals_header + "1,2025,2045,1150.0,2900.0,893.0,5.0,3162.0,0.0\n",
+    }
+
+    expect cohort("--periods 1 --csv ages").stdout == """
       year,age,female,male,total
-      2025,0 to 19,100,100,200
-      2025,20 to 39,80,80,160
-      2025,40+,60,40,100
-      2045,0 to 19,900,900,1800
-      2045,20 to 39,110,90,200
-      2045,40+,102,84,186
+      2025,0 to 19,100.0,110.0,210.0
+      2025,20 to 39,200.0,190.0,390.0
+      2025,40+,300.0,250.0,550.0
+      2045,0 to 19,1044.0,1392.0,2436.0
+      2045,20 to 39,100.0,83.0,183.0
+      2045,40+,310.0,233.0,543.0
 
       """
   })
@@ -231,25 +225,22 @@ test "a rate of 1 a year is projected, however long the step is" with scenarios 
 
 test "an accent in a column that isn't read is ignored, in UTF-8 or Windows-1252" with scenarios {
   county_name: List<u8> = each(copy "Doña Ana".bytes, concat(["Do", [0xf1], "a Ana"]))
-  with_hamlet(["0.01", "0.1", "0"], () => {
-    rows = ["0 to 19,100,100,", "20 to 39,80,80,", "40+,60,40,"]
+  with_village(() => {
+    rows = ["0 to 19,100,110,", "20 to 39,200,190,", "40+,300,250,"]
     body = rows.flat_map(row => concat([row, county_name, "\r\n"]))
     write_file("p.csv", concat(["age,female,male,county\r\n", body]))
-    expect hamlet("totals")
-      == CommandResult { stdout: totals_header + "1,2025,2045,460,190,74,0,576,0\n" }
+    expect cohort("--csv totals") == CommandResult { stdout: village_totals }
   })
 }
 
 test "a table may mix its line ends" with scenarios {
-  with_hamlet(["0", "0.05", "0"], () => {
-    write_file("p.csv", "age,female,male\n0 to 19,100,100\r20 to 39,80,80\r40+,60,40\r")
+  with_village(() => {
+    write_file("p.csv", "age,female,male\n0 to 19,100,110\r20 to 39,200,190\r40+,300,250\r")
     write_file(
       "s.csv",
-      "age,female,male\r\nnewborn,1,1\r0 to 19,1,1\n20 to 39,0.9,0.8\r40+,0.5,0.5\r\n",
+      "age,female,male\r\nnewborn,0.9,0.8\r0 to 19,0.9,0.8\n20 to 39,0.8,0.7\r40+,0.5,0.4\r\n",
     )
-    expected = "1,2025,2045,460,90,74,0,476,0\n2,2045,2065,476,78,122,0,432,0\n"
-    expect sixty_years("--periods 2 --csv totals")
-      == CommandResult { stdout: totals_header + expected }
+    expect cohort("--csv totals") == CommandResult { stdout: village_totals }
   })
 }
 
@@ -259,13 +250,13 @@ test "a fault after a note of two lines is named by its own line" with scenarios
     (`20 to 39,80,80,"c`, "a quote isn't closed"),
   )
   lines: List<Str> = ["age,female,male,note", `0 to 19,100,100,"a`, `b"`, row, "40+,60,40,", ""]
-  with_hamlet(["0", "0.05", "0"], () => {
+  with_village(() => {
     write_file("p.csv", lines.join(each("\n", "\r\n", "\r")))
-    expect hamlet("totals") == failure(2, "population table p.csv, line 4: {why}")
+    expect cohort("--periods 1 --csv totals") == failure(2, "population table p.csv, line 4: {why}")
   })
 }
 
-// Rows for the hamlet's three bands in one year, with these figures for the middle band.
+// Rows for the village's three bands in one year, with these figures for the middle band.
 fn fertility_from(year: Int, rate: Str) -> Text {
   "{year},0 to 19,0\n{year},20 to 39,{rate}\n{year},40+,0\n"
 }
@@ -297,29 +288,25 @@ const improving_survival = """
 
   """
 
-fn sixty_years(options: Str) -> CommandResult {
-  cohort(with_defaults(options, "--girl-share 0.5 --periods 3 --tolerance 2 --start-year 2025"))
-}
-
 test "a period uses each table's latest set" with scenarios {
-  with_hamlet(["0", "0.05", "0"], () => {
+  with_village(() => {
     write_fertility([(2065, "0.025"), (2005, "0.05"), (1985, "0.1")])
     write_migration([(2025, "10,-10"), (2045, "30,20"), (2065, "0,0"), (2105, "-900,-900")])
     expected = totals_header + """
-      1,2025,2045,460,90,74,0,476,0
-      2,2045,2065,476,78,122,50,482,0
-      3,2065,2085,482,28,152,0,357,-1
+      1,2025,2045,1150.0,145.0,452.2,0.0,842.8,0.0
+      2,2045,2065,842.8,73.5,369.1,50.0,597.2,0.0
+      3,2065,2085,597.2,25.2,258.0,0.0,364.4,0.0
 
       """
-    expect sixty_years("--csv totals") == CommandResult { stdout: expected }
+    expect cohort("--periods 3 --csv totals") == CommandResult { stdout: expected }
   })
 }
 
 test "a change can't fall inside a step, even one that isn't projected" with scenarios {
   year = each(2035, 2015, 3000, Int.min_value(), Int.max_value())
-  with_hamlet(["0", "0.05", "0"], () => {
+  with_village(() => {
     write_migration([(2025, "10,-10"), (year, "0,0")])
-    expect sixty_years("--csv totals") == failure(
+    expect cohort("--periods 3 --csv totals") == failure(
       2,
       "migration table m.csv, from_year {year}: "
         + "that isn't a whole number of 20-year steps from the start year, 2025, "
@@ -329,9 +316,9 @@ test "a change can't fall inside a step, even one that isn't projected" with sce
 }
 
 test "a table has to have figures by the start year" with scenarios {
-  with_hamlet(["0", "0.05", "0"], () => {
+  with_village(() => {
     write_fertility([(2045, "0.05"), (2065, "0.04")])
-    expect sixty_years(each("", "--interpolate fertility")) == failure(
+    expect cohort("--periods 3 {each("", "--interpolate fertility")}") == failure(
       2,
       "fertility table f.csv, from_year 2045: "
         + "the earliest year has to be the start year, 2025, or before it",
@@ -349,23 +336,24 @@ fn misspelled(table: Str, heading: Str) -> CommandResult {
 test "a from_year heading that's nearly right is refused" with scenarios {
   rows = "0 to 19,0,0,2025\n20 to 39,10,-10,2025\n40+,0,0,2025\n"
   for_2045 = ",age,annual_rate\n" + fertility_from(2045, "0.05")
-  with_hamlet(["0", "0.05", "0"], () => {
+  with_village(() => {
     write_file("m.csv", "age,female,male,from_year\u{a0}\n{rows}")
-    expect hamlet("totals") == misspelled("migration table m.csv", "from_year\u{a0}")
+    expect cohort("--periods 1 --csv totals")
+      == misspelled("migration table m.csv", "from_year\u{a0}")
     write_file("f.csv", "From Year{for_2045}")
-    expect hamlet("totals") == misspelled("fertility table f.csv", "From Year")
+    expect cohort("--periods 1 --csv totals") == misspelled("fertility table f.csv", "From Year")
 
     // The accent isn't UTF-8, so the byte-order mark is read as three letters of Windows-1252.
     noted = "\u{feff}from_year{for_2045}".replace("\n", ",x\n")
     write_file("f.csv", concat([noted.trim_end(), [0xe9]]))
-    expect hamlet("totals") == misspelled("fertility table f.csv", "ï»¿from_year")
+    expect cohort("--periods 1 --csv totals") == misspelled("fertility table f.csv", "ï»¿from_year")
   })
 }
 
 const swallowed = "this line looks like a row, but a quote has swallowed it"
 
 test "two ditto marks don't hide a set" with scenarios {
-  with_hamlet(["0", "0.05", "0"], () => {
+  with_village(() => {
     write_file(
       "s.csv",
       """
@@ -381,7 +369,7 @@ test "two ditto marks don't hide a set" with scenarios {
 
         """,
     )
-    expect sixty_years("") == failure(2, "survival table s.csv, line 6: {swallowed}")
+    expect cohort("--periods 3") == failure(2, "survival table s.csv, line 6: {swallowed}")
     write_file(
       "f.csv",
       """
@@ -395,19 +383,19 @@ test "two ditto marks don't hide a set" with scenarios {
 
         """,
     )
-    expect sixty_years("") == failure(2, "fertility table f.csv, line 5: {swallowed}")
+    expect cohort("--periods 3") == failure(2, "fertility table f.csv, line 5: {swallowed}")
   })
 }
 
 test "other notes of several lines are accepted, and other headings are ignored" with scenarios {
-  with_hamlet(["0", "0.05", "0"], () => {
+  with_village(() => {
     write_file(
       "p.csv",
-      "From Year,age,female,male\n2025,0 to 19,100,100\n2025,20 to 39,80,80\n2025,40+,60,40\n",
+      "From Year,age,female,male\n2025,0 to 19,100,110\n2025,20 to 39,200,190\n2025,40+,300,250\n",
     )
     write_file(
       "m.csv",
-      "year,age,female,male\n2020,0 to 19,0,0\n2020,20 to 39,10,-10\n2020,40+,0,0\n",
+      "year,age,female,male\n2020,0 to 19,0,0\n2020,20 to 39,10,-5\n2020,40+,0,0\n",
     )
     write_file(
       "f.csv",
@@ -424,9 +412,9 @@ test "other notes of several lines are accepted, and other headings are ignored"
 
         """,
     )
-    expected = "1,2025,2045,460,90,74,0,476,0\n2,2045,2065,476,16,122,0,370,0\n"
-    expect sixty_years("--periods 2 --csv totals")
-      == CommandResult { stdout: totals_header + expected }
+    expected =
+      "1,2025,2045,1150.0,145.0,452.2,5.0,847.8,0.0\n2,2045,2065,847.8,14.7,361.2,5.0,506.3,0.0\n"
+    expect cohort("--csv totals") == CommandResult { stdout: totals_header + expected }
   })
 }
 
@@ -439,19 +427,20 @@ test "a set that no period uses has to be whole, and is named by its year" with 
     ("20 to 39,1,0.9\n2125,40+", "20+", ": its bands end at 20+, but the population's end at 40+"),
     ("2125,0 to 19,1,1\n2125,20 to 39,1,0.9\n2125,40+,0.7,0.6", "", ": there are no age bands"),
   )
-  with_hamlet(["0", "0.05", "0"], () => {
+  with_village(() => {
     write_file("s.csv", improving_survival.replace("2065", "2125").replace(from, to))
-    expect sixty_years("--csv totals") == failure(2, "survival table s.csv, from_year 2125{why}")
+    expect cohort("--periods 3 --csv totals")
+      == failure(2, "survival table s.csv, from_year 2125{why}")
   })
 }
 
 test "a bad cell in any set is named by its line" with scenarios {
-  with_hamlet(["0", "0.05", "0"], () => {
+  with_village(() => {
     write_fertility([(2025, "0.05"), (2225, "1.5")])
-    expect sixty_years("--periods 2 {each("", "--interpolate fertility")}")
+    expect cohort("--periods 2 {each("", "--interpolate fertility")}")
       == failure(2, "fertility table f.csv, line 6: annual_rate is \"1.5\", {above_one}")
     write_file("f.csv", "from_year,age,annual_rate\n2025,0-19,0\n,20-39,0\n2025,40+,0\n")
-    expect sixty_years("") == failure(
+    expect cohort("--periods 3") == failure(
       2,
       `fertility table f.csv, line 3: from_year is "", which isn't a year, such as 2025 or -10`,
     )
@@ -459,11 +448,11 @@ test "a bad cell in any set is named by its line" with scenarios {
 }
 
 test "migration's limit of a trillion is on each set" with scenarios {
-  with_hamlet(["0", "0.05", "0"], () => {
+  with_village(() => {
     write_migration([(2005, "5e11,-5e11"), (2025, "0,0"), (2125, "-5e11,5e11")])
-    expect sixty_years("").exit_code == 0
+    expect cohort("--periods 3").exit_code == 0
     write_migration([(2025, "0,0"), (2125, "-5e11,500000000000.000001")])
-    expect sixty_years("") == failure(
+    expect cohort("--periods 3") == failure(
       2,
       "migration table m.csv, from_year 2125: its figures come to more than a trillion people",
     )
@@ -471,44 +460,45 @@ test "migration's limit of a trillion is on each set" with scenarios {
 }
 
 test "only the table that's named is interpolated" with scenarios {
-  with_hamlet(["0", "0.05", "0"], () => {
+  with_village(() => {
     write_fertility([(2025, "0.05"), (2065, "0.1")])
     write_file("s.csv", improving_survival)
     expected = """
       year,age,female,male,total
-      2025,0 to 19,100,100,200
-      2025,20 to 39,80,80,160
-      2025,40+,60,40,100
-      2045,0 to 19,40,36,76
-      2045,20 to 39,110,90,200
-      2045,40+,102,84,186
-      2065,0 to 19,36,34,70
-      2065,20 to 39,50,26,76
-      2065,40+,166,123,288
-      2085,0 to 19,43,43,86
-      2085,20 to 39,46,24,70
-      2085,40+,166,97,264
+      2025,0 to 19,100.0,110.0,210.0
+      2025,20 to 39,200.0,190.0,390.0
+      2025,40+,300.0,250.0,550.0
+      2045,0 to 19,54.0,72.0,126.0
+      2045,20 to 39,110.0,105.0,215.0
+      2045,40+,330.0,277.0,607.0
+      2065,0 to 19,31.2,44.3,75.4
+      2065,20 to 39,64.0,67.0,131.0
+      2065,40+,302.5,241.6,544.1
+      2085,0 to 19,38.1,57.1,95.2
+      2085,20 to 39,41.2,39.3,80.4
+      2085,40+,275.8,205.3,481.0
 
       """
-    expect sixty_years("--interpolate survival --csv ages") == CommandResult { stdout: expected }
+    expect cohort("--periods 3 --interpolate survival --csv ages")
+      == CommandResult { stdout: expected }
   })
 }
 
 test "interpolating a table with one set or no years changes no figure" with scenarios {
-  with_hamlet(["0", "0.05", "0"], () => {
+  with_village(() => {
     all_three = "--interpolate fertility --interpolate survival --interpolate migration"
-    unchanged = sixty_years("")
-    expect unchanged.exit_code == 0 and sixty_years("{all_three} {all_three}") == unchanged
+    unchanged = cohort("--periods 3")
+    expect unchanged.exit_code == 0 and cohort("--periods 3 {all_three} {all_three}") == unchanged
     write_fertility([(2005, "0.05")])
-    expect sixty_years("") == unchanged and sixty_years(all_three) == unchanged
+    expect cohort("--periods 3") == unchanged and cohort("--periods 3 {all_three}") == unchanged
     write_fertility([(2020, "0.05")])
-    expect sixty_years(all_three) == unchanged
-    expect sixty_years("--interpolate survival --interpolate migration").exit_code == 2
+    expect cohort("--periods 3 {all_three}") == unchanged
+    expect cohort("--periods 3 --interpolate survival --interpolate migration").exit_code == 2
   })
 }
 
 test "the assumptions are shown in full, for every band" with scenarios {
-  with_hamlet(["0", "0.05", "0"], () => {
+  with_village(() => {
     write_fertility([(2015, "0.06"), (2075, "0.04")])
     write_file("s.csv", improving_survival)
     write_migration([(2025, "0,0"), (2085, "10,-10")])
@@ -533,27 +523,28 @@ test "the assumptions are shown in full, for every band" with scenarios {
 
       """
     options = "--periods 4 --split-at 40 --interpolate fertility --interpolate migration"
-    expect sixty_years("{options} {each("", "--decimals 3")} --csv assumptions")
+    expect cohort("{options} {each("", "--decimals 3")} --csv assumptions")
       == CommandResult { stdout: expected }
   })
 }
 
 test "the smallest and largest assumptions have no exponent, and a zero has no sign"
     with scenarios {
-  with_hamlet(["0", "1e-12", "0"], () => {
+  with_village(() => {
+    write_rates(["0", "1e-12", "0"])
     write_migration([(2025, "1e11,-1e-9")])
-    expect hamlet("assumptions").stdout
-      .contains("\n1,2025,2045,20 to 39,0.000000000001,0.9,0.8,100000000000,0\n")
+    expect cohort("--periods 1 --csv assumptions").stdout
+      .contains("\n1,2025,2045,20 to 39,0.000000000001,0.8,0.7,100000000000,0\n")
   })
 }
 
 test "the assumptions aren't shown if a group would go negative" with scenarios {
-  with_hamlet(["0", "0.05", "0"], () => {
-    write_migration([(2025, "10,-10"), (2065, "10,-100")])
-    expect sixty_years("--interpolate migration --csv assumptions") == failure(
+  with_village(() => {
+    write_migration([(2025, "10,-10"), (2065, "10,-110")])
+    expect cohort("--periods 3 --interpolate migration --csv assumptions") == failure(
       1,
       "stopped in period 2 (years 2045 to 2065): "
-        + "males aged 20 to 39 would number -10, as more leave than are there",
+        + "males aged 20 to 39 would number -4.32, as more leave than are there",
     )
   })
 }
@@ -566,68 +557,53 @@ test "a run fails in the same way when it's asked for the assumptions" with scen
   })
 }
 
-// A third small place, which has no migrants.
-fn with_town(rates: [Str; 3], scene: fn()) {
-  with_hamlet(rates, () => {
-    write_file("p.csv", "age,female,male\n0 to 19,100,100\n20 to 39,200,200\n40+,50,50\n")
-    write_file("s.csv", "age,female,male\nnewborn,1,1\n0-19,1,1\n20-39,0.9,0.9\n40+,0.5,0.5\n")
-    write_migration([(2025, "0,0")])
-    scene()
-  })
-}
-
-fn variant(factor: Str, options: Str) -> CommandResult {
-  cohort("--girl-share 0.5 --tolerance 0.2 --start-year 2025 --fertility-scale {factor} {options}")
-}
-
 // The birth rates that `--csv assumptions` shows, for each band of each period in turn.
 fn rates_shown(factor: Str, options: Str) -> Text {
-  shown = variant(factor, "{options} --csv assumptions").stdout
+  shown = cohort("--fertility-scale {factor} {options} --csv assumptions").stdout
   cells = shown.lines().filter_map(line => line.split(',').get(4))
   cells.filter(cell => cell != "" and cell != "annual_rate").join(" ")
 }
 
 test "a high variant has more births in every period" with scenarios {
-  with_town(["0", "0.05", "0"], () => {
+  with_village(() => {
     expected = totals_header + """
-      1,2025,2045,700.0,180.0,90.0,0.0,790.0,0.0
-      2,2045,2065,790.0,114.0,225.0,0.0,679.0,0.0
+      1,2025,2045,1150.0,174.0,456.8,5.0,872.2,0.0
+      2,2045,2065,872.2,93.8,377.7,5.0,593.3,0.0
 
       """
-    expect variant("1.2", "--csv totals") == CommandResult { stdout: expected }
+    expect cohort("--fertility-scale 1.2 --csv totals") == CommandResult { stdout: expected }
   })
 }
 
 test "the factor scales every set, and no other table" with scenarios {
-  with_town(["0", "0.05", "0"], () => {
+  with_village(() => {
     write_fertility([(2025, "0.05"), (2045, "0.025")])
-    write_file("s.csv", "age,female,male\nnewborn,0.9,0.8\n0-19,1,1\n20-39,0.9,0.9\n40+,0.5,0.5\n")
     write_file("m.csv", "age,female,male\n0-19,10,0\n20-39,-5,5\n40+,0,0\n")
     expected = """
       year,age,female,male,total
-      2025,0 to 19,100.0,100.0,200.0
-      2025,20+,250.0,250.0,500.0
-      2045,0 to 19,64.0,48.0,112.0
-      2045,20+,300.0,310.0,610.0
-      2065,0 to 19,24.3,12.7,37.0
-      2065,20+,247.0,250.0,497.0
+      2025,0 to 19,100.0,110.0,210.0
+      2025,20+,500.0,440.0,940.0
+      2045,0 to 19,51.8,55.7,107.4
+      2045,20+,395.0,326.0,721.0
+      2065,0 to 19,19.5,12.6,32.1
+      2065,20+,264.6,207.8,472.4
 
       """
-    expect variant("0.8", "--split-at 20 --csv ages") == CommandResult { stdout: expected }
-    expect variant("3", "--fertility-scale 0.8 --split-at 20 --csv ages")
-      == given_twice("--fertility-scale")
+    expect cohort("--fertility-scale 0.8 --split-at 20 --csv ages")
+      == CommandResult { stdout: expected }
   })
 }
 
 test "nobody is born at a factor of 0" with scenarios {
-  with_town(["0", "0.05", "0"], () => {
+  with_village(() => {
     write_file("m.csv", "age,female,male\n0-19,10,10\n20-39,0,0\n40+,0,0\n")
     expected = totals_header + """
-      1,2025,2045,700.0,0.0,90.0,20.0,630.0,0.0
-      2,2045,2065,630.0,0.0,225.0,20.0,425.0,0.0
+      1,2025,2045,1150.0,0.0,429.0,20.0,741.0,0.0
+      2,2045,2065,741.0,0.0,342.2,20.0,418.8,0.0
 
       """
-    expect variant(each("0", "-0", "1e-300"), "--csv totals") == CommandResult { stdout: expected }
+    expect cohort("--fertility-scale {each("0", "-0", "1e-300")} --csv totals")
+      == CommandResult { stdout: expected }
   })
 }
 
@@ -639,7 +615,7 @@ test "a factor of 1 changes no answer or message" with scenarios {
 }
 
 test "a rate is scaled after it's interpolated" with scenarios {
-  with_town(["0", "0.05", "0"], () => {
+  with_village(() => {
     write_fertility([(2025, "0.01"), (2085, "0.02")])
     expect rates_shown("3", "--periods 3 --interpolate fertility")
       == "0 0.03 0 0 0.039999999999 0 0 0.049999999998 0"
@@ -647,13 +623,15 @@ test "a rate is scaled after it's interpolated" with scenarios {
 }
 
 test "a scaled rate's tie goes to the even digit" with scenarios {
-  with_town(["0.000000000003", "0.050000000001", "0.000000000005"], () => {
+  with_village(() => {
+    write_rates(["0.000000000003", "0.050000000001", "0.000000000005"])
     expect rates_shown("0.5", "--periods 1") == "0.000000000002 0.025 0.000000000002"
   })
 }
 
 test "the factor is read to 12 places, and may be 10" with scenarios {
-  with_town(["0", "1", "0.5"], () => {
+  with_village(() => {
+    write_rates(["0", "1", "0.5"])
     expect rates_shown("0.0000000000026", "--periods 1") == "0 0.000000000003 0.000000000002"
     expect rates_shown("2.5e-12", "--periods 1") == "0 0.000000000002 0.000000000001"
     write_fertility([(2025, "0.1")])
@@ -662,21 +640,22 @@ test "the factor is read to 12 places, and may be 10" with scenarios {
 }
 
 test "a low variant stops if too few are born for those who leave" with scenarios {
-  with_town(["0", "0.05", "0"], () => {
+  with_village(() => {
     write_file("m.csv", "age,female,male\n0-19,-50,0\n20-39,0,0\n40+,0,0\n")
-    expect variant("0.5", "--csv totals") == failure(
+    expect cohort("--fertility-scale 0.5 --csv totals") == failure(
       1,
       "stopped in period 1 (years 2025 to 2045): "
-        + "females aged 0 to 19 would number -12.5, as more leave than are there",
+        + "females aged 0 to 19 would number -23.9, as more leave than are there",
     )
   })
 }
 
 test "no factor makes a bad table good" with scenarios {
-  with_town(["0", each("-0.05", "1.5"), "0"], () => {
-    refused = variant(each("0", "0.5"), "--csv totals")
+  with_village(() => {
+    write_rates(["0", each("-0.05", "1.5"), "0"])
+    refused = cohort("--fertility-scale {each("0", "0.5")} --csv totals")
     expect refused.exit_code == 2 and refused.stderr.contains("f.csv")
-    expect refused == cohort("--start-year 2025")
+    expect refused == cohort("")
   })
 }
 
@@ -689,30 +668,33 @@ fn scaled_too_high(period: Str, band: Str, rate: Str) -> CommandResult {
 }
 
 test "a factor is refused if it takes a rate above 1, even in a band with no women" with scenarios {
-  with_town(["0", "0.05", "0.4"], () => {
+  with_village(() => {
+    write_rates(["0", "0.05", "0.4"])
     write_file("p.csv", "age,female,male\n0-19,100,100\n20-39,0,80\n40+,0,40\n")
-    expect variant("3", each("", "--csv ages", "--csv totals", "--csv assumptions"))
-      == scaled_too_high("1 (years 2025 to 2045)", "40+", "1.2")
+    expect cohort(
+      "--fertility-scale 3 {each("", "--csv ages", "--csv totals", "--csv assumptions")}"
+    ) == scaled_too_high("1 (years 2025 to 2045)", "40+", "1.2")
   })
 }
 
 test "a scaled rate is rounded before it's compared with 1" with scenarios {
-  with_town(["0", "0.5", "0"], () => {
+  with_village(() => {
+    write_rates(["0", "0.5", "0"])
     expect rates_shown("2.000000000001", "--periods 1") == "0 1 0"
-    expect variant("2.000000000002", "")
+    expect cohort("--fertility-scale 2.000000000002")
       == scaled_too_high("1 (years 2025 to 2045)", "20 to 39", "1.000000000001")
   })
 }
 
 test "a factor is only refused for a rate that the run would use" with scenarios {
-  with_town(["0", "0.05", "0"], () => {
+  with_village(() => {
     write_fertility([(2005, "0.9"), (2025, "0.1"), (2065, "0.9")])
     expect rates_shown("2", "") == "0 0.2 0 0 0.2 0"
     expect rates_shown("2", "--interpolate fertility") == "0 0.2 0 0 1 0"
-    expect variant("2", "--periods 3")
+    expect cohort("--fertility-scale 2 --periods 3")
       == scaled_too_high("3 (years 2065 to 2085)", "20 to 39", "1.8")
-    write_migration([(2025, "-101,0")])
-    expect variant("2", "--periods 3") == failure(
+    write_migration([(2025, "-91,0")])
+    expect cohort("--fertility-scale 2 --periods 3") == failure(
       1,
       "stopped in period 1 (years 2025 to 2045): "
         + "females aged 20 to 39 would number -1, as more leave than are there",
@@ -746,10 +728,16 @@ test "options are checked" with scenarios {
 fn given_twice(name: Str) -> CommandResult { failure(2, "{name} was given twice (see --help)") }
 
 test "a second table doesn't replace the first" with scenarios {
-  with_hamlet(["0", "0.05", "0"], () => {
+  with_village(() => {
     write_file("abroad.csv", "age,female,male\n0 to 19,5,5\n20 to 39,20,20\n40+,0,0\n")
     expect cohort("--migration m.csv --migration abroad.csv --csv totals")
       == given_twice("--migration")
+  })
+}
+
+test "a second factor doesn't replace the first" with scenarios {
+  with_village(() => {
+    expect cohort("--fertility-scale 3 --fertility-scale 0.8") == given_twice("--fertility-scale")
   })
 }
 
@@ -798,7 +786,9 @@ fn model_ages(place: County, periods: [Period], edges: [Int], places: Decimals) 
       (from, to) = (edges[group - 1], edges[group])
       (female, male) = (population.female[from..to].sum(), population.male[from..to].sum())
       figures = [female, male, female + male].map(people => in_places(people, places))
-      text.add(model_row("{2030 + done * place.step},{place.label(from, to)}", figures, places))
+      text.add(
+        model_row("{start_year + done * place.step},{place.label(from, to)}", figures, places)
+      )
     }
   }
 
@@ -812,7 +802,7 @@ fn model_totals(periods: [Period], step: Int, places: Decimals) -> Text {
     exact = [totals.start, totals.births, totals.deaths, totals.migration, totals.end]
     shown = exact.map(people => in_places(people, places))
     imbalance = shown[4] - (shown[0] + shown[1] - shown[2] + shown[3])
-    year = 2030 + done * step
+    year = start_year + done * step
     text.add(model_row("{done + 1},{year},{year + step}", shown + [imbalance], places))
   }
 
@@ -821,7 +811,7 @@ fn model_totals(periods: [Period], step: Int, places: Decimals) -> Text {
 
 fn model_stop(place: County, stopped: Stopped) -> Text {
   :negative(sex, shortfall) = stopped.reason else panic("these figures are small")
-  year = 2030 + stopped.period * place.step
+  year = start_year + stopped.period * place.step
   who = if sex is :female { "females" } else { "males" }
   "stopped in period {stopped.period} (years {year - place.step} to {year}): "
     + "{who} aged {place.label(shortfall.band, shortfall.band + 1)} "
@@ -835,7 +825,8 @@ test "prints what a plain model does" (place: County, seed: u64, splits: u16, pl
   all_bands = List.filled_by(band_count, band => band)
   asked = all_bands.filter(band => ((splits >> band) & 1) == 1)
   edges = all_bands.filter(band => asked.is_empty() or band == 0 or asked.has(band)) + [band_count]
-  options = "--step {place.step} --girl-share {place.girls}e-3 --periods 3 --tolerance 2e-{places}"
+  options = "--start-year {start_year} --step {place.step} --girl-share {place.girls}e-3"
+    + " --periods 3 --tolerance 2e-{places}"
     + asked.map(band => " --split-at {band * place.step}").join("")
 
   with_tables(place.sources(seed), () => {
@@ -866,7 +857,7 @@ fn in_full(units: Int, places: Int) -> Text {
 }
 
 fn model_assumptions(place: County, done: Int, used: Assumptions) -> Text {
-  year = 2030 + done * place.step
+  year = start_year + done * place.step
   labels = "{done + 1},{year},{year + place.step}"
   sexes = [used.female, used.male]
   newborn = sexes.map(sex => in_full(sex.newborn_survival.units, 12))
@@ -890,7 +881,7 @@ fn check_against_model(place: County, dates: [Dates?; 3], seed: u64, asked: Hund
   with_tables(future.sources(seed), () => {
     var periods = List<Period>(), assumed = ""
     for done in 0..4 {
-      year = changes.start_year + done * place.step
+      year = start_year + done * place.step
       rates = future.scaled_rates(year, factor)
       if rates.find_where(units => units > 1_000_000_000_000) is some(band) {
         period = "{done + 1} (years {year} to {year + place.step})"
@@ -940,15 +931,6 @@ test "the ages alone aren't printed if a period is out of balance" with scenario
   with_village(() => {
     expect cohort("--decimals 0 --csv ages") == cohort("--decimals 0")
   })
-}
-
-fn files_of(sources: Sources) -> List<(Text, Text)> {
-  [
-    ("p.csv", sources.population),
-    ("f.csv", sources.fertility),
-    ("s.csv", sources.survival),
-    ("m.csv", sources.migration),
-  ]
 }
 
 // A character that's typed by mistake, anywhere in one of the four tables.
