@@ -136,8 +136,12 @@ pub fn load(
   // Only the range of each figure is left to check.
   prove is_good_table(:fertility, sources.fertility, ages, calendar, interpolated.has(:fertility))
     == every set in fertility.sets { are_in_range(:fertility, set.written) }
+
+  // Likewise for survival.
   prove is_good_table(:survival, sources.survival, ages, calendar, interpolated.has(:survival))
     == every set in survival.sets { are_in_range(:survival, set.written) }
+
+  // Migration has no range to check, so it's already known to be good.
   prove is_good_table(:migration, sources.migration, ages, calendar, interpolated.has(:migration))
     == every set in migration.sets { are_in_range(:migration, set.written) }
 
