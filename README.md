@@ -206,7 +206,8 @@ proofs, and `stet test --scripts` runs the tests.
 - **Each period uses the right figures.** They come from the latest set, or from the straight line
   between two sets if you interpolate that table. An interpolated figure is never outside those two.
 - **A variant changes just the birth rates,** by your factor. A factor of 1 changes no rate, a lower
-  one raises none, a higher one lowers none, and at 0 nobody is born.
+  one raises none, a higher one lowers none, and at 0 nobody is born. No factor makes a bad table
+  good.
 - **Nothing is projected from a birth rate above 1,** as written or as scaled. No period has more
   births than one a year for each woman who started it.
 - **Each period follows from the one before,** just as "What a step assumes" says, to a millionth of
