@@ -1,7 +1,7 @@
 // The second pass over a table, which turns each set's cells into figures and checks their range.
 import ./bands { Band }
 import ./cohorts
-import ./numbers { Headcount, People, Rate, max_people }
+import ./numbers { Fraction, Headcount, People, Rate, max_people }
 import ./outlooks { Migration, Survival }
 import ./projection { Population }
 import ./shapes { Shaped, banded, is_number, is_shaped, size_of }
@@ -108,6 +108,13 @@ pub fn fertility(set: Shaped) -> List<Rate> {
   set.sheet.rows.map(row => row.figures[0].rate())
 }
 
+fn fraction(row: Row, column: Size) -> Fraction {
+  claim succeeds == is_from_0_to_1(row, column)
+  claim if succeeds { ratio_in(row, column) == result }
+
+  row.figures[column].fraction()
+}
+
 pub fn survival(set: Shaped) -> Survival {
   proved require is_shaped(:survival, set), set.newborn is not none
   claim succeeds == are_in_range(:survival, set.written)
@@ -115,10 +122,10 @@ pub fn survival(set: Shaped) -> Survival {
 
   newborn = set.newborn else panic("every caller is proved to pass a newborn row")
   Survival {
-    newborn_female: newborn.figures[0].fraction(),
-    female: set.sheet.rows.map(row => row.figures[0].fraction()),
-    newborn_male: newborn.figures[1].fraction(),
-    male: set.sheet.rows.map(row => row.figures[1].fraction()),
+    newborn_female: fraction(newborn, 0),
+    female: set.sheet.rows.map(row => fraction(row, 0)),
+    newborn_male: fraction(newborn, 1),
+    male: set.sheet.rows.map(row => fraction(row, 1)),
   }
 }
 

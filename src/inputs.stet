@@ -7,16 +7,17 @@ import ./bands { Band }
 import ./figures {
   are_in_range, is_fertility_in, is_migration_in, is_population_in, is_survival_in,
 }
-import ./numbers { Factor, Fraction }
-import ./outlooks { Outlook }
+import ./numbers { Factor, Fraction, Rate }
+import ./outlooks { Migration, Outlook, Survival }
 import ./projection { Population }
 import ./rows { read_rows }
 import ./shapes {
-  are_years_of, check_population, check_varying, is_well_shaped, is_well_shaped_set,
+  Shaped, are_years_of, check_population, check_varying, is_shaped, is_well_shaped,
+  is_well_shaped_set,
 }
 import ./sheets { read_sets }
 import ./tables { Kind, figure_columns }
-import ./timelines { Calendar }
+import ./timelines { Calendar, Timeline }
 
 // The text of each table.
 pub data Sources { population: Text, fertility: Text, survival: Text, migration: Text }
@@ -53,6 +54,30 @@ spec fn are_good(
     and is_good_table(:fertility, sources.fertility, layout, calendar, interpolated.has(:fertility))
     and is_good_table(:survival, sources.survival, layout, calendar, interpolated.has(:survival))
     and is_good_table(:migration, sources.migration, layout, calendar, interpolated.has(:migration))
+}
+
+// The second pass over the three tables whose figures can change.
+fn read_figures(
+  fertility: Timeline<Shaped>,
+  survival: Timeline<Shaped>,
+  migration: Timeline<Shaped>,
+) -> (Timeline<List<Rate>>, Timeline<Survival>, Timeline<Migration>) {
+  proved require every set in fertility.sets { is_shaped(:fertility, set) },
+    every set in survival.sets { is_shaped(:survival, set) },
+    every set in migration.sets { is_shaped(:migration, set) }
+  claim succeeds
+    == (every set in fertility.sets { are_in_range(:fertility, set.written) }
+      and every set in survival.sets { are_in_range(:survival, set.written) }
+      and every set in migration.sets { are_in_range(:migration, set.written) })
+  claim if succeeds {
+    every set in result.2.sets { outlooks.are_movers_bounded(set.female, set.male) }
+  }
+
+  (
+    fertility.map(set => figures.fertility(set)),
+    survival.map(set => figures.survival(set)),
+    migration.map(set => figures.migration(set)),
+  )
 }
 
 pub fn load(
@@ -146,14 +171,15 @@ pub fn load(
     == every set in migration.sets { are_in_range(:migration, set.written) }
 
   start = figures.population(population)
+  (rates, survivors, migrants) = read_figures(fertility, survival, migration)
   outlook = Outlook {
     calendar,
     band_count: ages.size,
     girl_share,
-    fertility: fertility.map(set => figures.fertility(set)),
+    fertility: rates,
     fertility_scale,
-    survival: survival.map(set => figures.survival(set)),
-    migration: migration.map(set => figures.migration(set)),
+    survival: survivors,
+    migration: migrants,
   }
 
   Inputs { bands: ages, start, outlook }
